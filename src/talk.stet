@@ -1,0 +1,59 @@
+// Handles one connection: it reads each line, and sends the clerk's reply and a prompt.
+import net
+import tasks
+import server/listener
+import ./clerk
+import ./command
+
+const max_line_size = 2000
+
+pub const options: listener.Options = listener.Options {
+  idle_timeout: 10m,  // Visitors stop to think, and to read the exhibit's labels.
+  shutdown_timeout: 4s,
+  files_per_connection: 0,
+  limits: tasks.Limits { cpu: :per_slice(10s), memory: 4 << 20 },
+}
+
+pub fn handle_connection(edit connection: listener.Connection) {
+  say(edit connection, clerk.greeting)
+  loop {
+    connection.send("\r\n> ")
+    connection.mark_idle()  // A shutdown doesn't wait for a connection that is between requests.
+    bytes = connection.read_line(max_line_size) catch :too_long {
+      connection.skip_line()
+      say(edit connection, clerk.too_long)
+      continue
+    }
+
+    line = bytes.utf8_lossy()
+    if line.is_blank() { continue }
+
+    // People make slips, so a line that isn't a command doesn't end the visit. The listener itself
+    // turns browsers away.
+    request = command.parse(line) catch mistake {
+      say(edit connection, clerk.correct(mistake))
+      continue
+    }
+
+    match request {
+      :help => say(edit connection, clerk.help)
+      :bye => return say(edit connection, clerk.farewell)
+    }
+  }
+}
+
+fn say(edit connection: listener.Connection, speech: Str) { connection.send(for_terminal(speech)) }
+
+fn for_terminal(speech: Str) -> Text { "{speech}\n".replace("\n", "\r\n") }
+
+// The listener calls this whenever a connection ends, unless handle_connection returned normally.
+pub fn send_goodbye(socket: net.Conn, reason: listener.EndReason) {
+  speech = match reason {
+    :full => clerk.too_busy
+    :idle => clerk.too_quiet
+    :draining => clerk.closing
+    :too_long | :stopped(_) | :closed | :aborted => return
+  }
+
+  _ = Net.write(socket, for_terminal("\n{speech}"))
+}
