@@ -1,0 +1,46 @@
+// Turns what a visitor types into the words that the wire can carry.
+
+// Besides letters and figures, these can be part of a word.
+const signs = ascii_set("'-/&$%")
+
+// These only separate words, unless they're part of a number.
+const punctuation = ascii_set(".,:;!?\"()")
+
+// The first character that the wire has no signal for. It's refused, since dropping it could change
+// what the visitor meant.
+pub data Unsendable { character: Char }
+
+// Returns the words of `text` in capitals, without the punctuation between them.
+pub fn parse(text: Str) -> List<Text> fails Unsendable {
+  for character in text.chars {
+    if not can_be_typed(character) { fail Unsendable { character } }
+  }
+
+  var spaced = ""
+  for at, byte in text.bytes {
+    is_gap = punctuation.has(byte) and not is_part_of_number(text, at)
+    spaced.push(if is_gap { ' ' } else { byte })
+  }
+
+  spaced.upper_ascii().words().filter(word => not is_dash(word)).map(word => copy word)
+}
+
+fn can_be_typed(character: Char) -> Bool {
+  if Int(character) > 127 { return false }
+  byte = u8(Int(character))
+  byte.is_letter() or byte.is_digit() or byte.is_space() or signs.has(byte) or punctuation.has(byte)
+}
+
+// Whether the mark at `at` is like those in 3.50, 1,000, 10:30 and .5.
+fn is_part_of_number(text: [u8], at: Size) -> Bool {
+  if not (text.get(at + 1) is some(next) and next.is_digit()) { return false }
+  is_after_figure = at > 0 and text[at - 1].is_digit()
+  starts_word = at == 0 or text[at - 1].is_space() or text[at - 1] is '$' | '-' | '('
+  match text[at] {
+    '.' => is_after_figure or starts_word
+    ',' | ':' => is_after_figure
+    else => false
+  }
+}
+
+fn is_dash(word: Str) -> Bool { word.bytes.all(byte => byte == '-') }
