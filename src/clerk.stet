@@ -1,5 +1,6 @@
 // Everything that the clerk says. Lines end in LF here, and talk.stet turns that into CR LF.
 import ./command { Mistake }
+import ./tariff
 
 pub const greeting: Str = """
   ================  THE TELEGRAPH OFFICE  ================
@@ -7,6 +8,7 @@ pub const greeting: Str = """
   """
 
 pub const help: Str = """
+  TARIFF         see what things cost
   HELP           hear this again
   BYE            leave the counter
   """
@@ -21,4 +23,16 @@ pub fn correct(mistake: Mistake) -> Text {
   match mistake {
     :unknown_command => "I beg your pardon? Type HELP to hear what I can do."
   }
+}
+
+pub fn tariff_card() -> Text {
+  """
+    THE TARIFF (d stands for pence)
+      Handling, for each telegram    {tariff.handling_fee}d
+      Each word of the address       {tariff.address_rate}d
+      Each word of the message       {tariff.message_rate}d
+    A long word counts once for every {tariff.letters_per_word} letters or part of {tariff.letters_per_word}. With a
+    figure in it, it counts once for every {tariff.figures_per_word} characters or part of {tariff.figures_per_word}.
+    Punctuation isn't sent. If you need a full stop, write STOP.
+    """
 }

@@ -35,6 +35,13 @@ test "the clerk puts up with slips, and BYE ends the visit" with scenarios {
   })
 }
 
+test "the tariff is on show" with scenarios {
+  with_server(() => {
+    arrive("ann")
+    expect ask("ann", "tariff").contains("Each word of the message       2d")
+  })
+}
+
 test "a visitor has ten minutes to think" with scenarios {
   with_server(() => {
     arrive("ann")

@@ -36,6 +36,7 @@ pub fn handle_connection(edit connection: listener.Connection) {
     }
 
     match request {
+      :tariff => say(edit connection, clerk.tariff_card())
       :help => say(edit connection, clerk.help)
       :bye => return say(edit connection, clerk.farewell)
     }

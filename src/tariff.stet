@@ -1,0 +1,75 @@
+// What the office charges. All money is in pence.
+import ./wire { WireWord }
+
+pub const handling_fee = 2
+pub const address_rate = 1  // for each chargeable word
+pub const message_rate = 2  // for each chargeable word, in code or not
+pub const letters_per_word = 10
+pub const figures_per_word = 5
+
+// How many words `text` counts as. Long words count as several, so it doesn't pay to run them
+// together.
+pub fn chargeable_words(text: Str) -> Size {
+  claim text.is_empty() or result >= 1
+
+  has_figures = text.bytes.any(byte => byte.is_digit())
+  if has_figures {
+    text.size.ceil_div(figures_per_word)
+  } else {
+    text.size.ceil_div(letters_per_word)
+  }
+}
+
+// A pair of inverted commas counts as one more word.
+pub fn chargeable_on_wire(word: WireWord) -> Int {
+  chargeable_words(word.text) + if word.is_quoted { 1 } else { 0 }
+}
+
+pub fn word_price(word: WireWord) -> Int {
+  claim result >= 0
+
+  chargeable_on_wire(word) * message_rate
+}
+
+pub spec fn wording_price(wording: [WireWord]) -> Int { wording.sum(word => word_price(word)) }
+
+pub spec fn telegram_price(address: [Text], wording: [WireWord]) -> Int {
+  handling_fee + address.sum(word => chargeable_words(word) * address_rate) + wording_price(wording)
+}
+
+pub data Quote { address_words: Int, message_words: Int, pence: Int }
+
+pub fn quote(address: [Text], wording: [WireWord]) -> Quote {
+  claim result.pence == telegram_price(address, wording)
+  claim result.pence >= handling_fee
+
+  address_words = address.sum(word => chargeable_words(word))
+  message_words = wording.sum(word => chargeable_on_wire(word))
+  pence = handling_fee + address_words * address_rate + message_words * message_rate
+  Quote { address_words, message_words, pence }
+}
+
+pub type Charge = handling | address_word(Text) | message_word(WireWord)
+
+// One line of a bill.
+pub data Item { charge: Charge, words: Int, pence: Int }
+
+// Returns a line for the handling fee, and one for each word.
+pub fn itemize(address: [Text], wording: [WireWord]) -> List<Item> {
+  claim result.sum(item => item.pence) == telegram_price(address, wording)
+  claim result.size == 1 + address.size + wording.size
+  claim every item in result { item.pence >= 0 }
+
+  var items: List<Item> = [Item { charge: :handling, words: 0, pence: handling_fee }]
+  for word in address {
+    words = chargeable_words(word)
+    items.push(Item { charge: :address_word(word), words, pence: words * address_rate })
+  }
+
+  for word in wording {
+    words = chargeable_on_wire(word)
+    items.push(Item { charge: :message_word(word), words, pence: word_price(word) })
+  }
+
+  items
+}
