@@ -42,6 +42,21 @@ test "the tariff is on show" with scenarios {
   })
 }
 
+test "a visitor looks things up in the phrase book" with scenarios {
+  with_server(() => {
+    arrive("ann")
+    expect ask("ann", "book station") == """
+      THE MERCHANT'S PHRASE BOOK
+        AMBER      MEET ME AT THE STATION
+        ANVIL      AT THE STATION
+      """
+    expect ask("ann", "book").lines().size > 50
+    expect ask("ann", "book zeppelin").starts_with("The book has nothing for that.")
+    expect ask("ann", "book #") == "The wire has no signal for #. Please spell it out."
+    expect ask("ann", "book \u{1b}[2J").starts_with("The wire has no accents or special signs.")
+  })
+}
+
 test "a visitor has ten minutes to think" with scenarios {
   with_server(() => {
     arrive("ann")

@@ -2,6 +2,7 @@
 import net
 import tasks
 import server/listener
+import ./book
 import ./clerk
 import ./command
 
@@ -36,6 +37,7 @@ pub fn handle_connection(edit connection: listener.Connection) {
     }
 
     match request {
+      :book(terms) => say(edit connection, clerk.book_page(book.merchants, terms))
       :tariff => say(edit connection, clerk.tariff_card())
       :help => say(edit connection, clerk.help)
       :bye => return say(edit connection, clerk.farewell)

@@ -1,0 +1,79 @@
+// The phrase book, and what a telegram means to someone who has a copy of it.
+import ./wire { WireWord }
+import ./words
+
+// The phrase for each code word, in the order that they're printed.
+pub type Book { pub readonly phrases: Map<Text, List<Text>> }
+  claim every _, phrase in @phrases { phrase.size > 0 }
+
+const merchants_text: Str = embed "phrases.txt"
+pub const merchants: Book = parse(merchants_text)
+
+pub data BadEntry { line_number: Int }
+
+// Reads lines such as "BADGER send money". Blank lines and those that start with # are skipped.
+pub fn parse(source: Str) -> Book fails BadEntry {
+  var phrases = Map<Text, List<Text>>()
+  for index, line in source.lines() {
+    if line.is_blank() or line.starts_with("#") { continue }
+    bad_entry = BadEntry { line_number: index + 1 }
+    entry = words.parse(line) catch _ { fail bad_entry }
+    if entry.size < 2 or phrases.has(entry[0]) { fail bad_entry }
+    phrases[entry[0]] = copy entry[1..]
+  }
+
+  Book { phrases }
+}
+
+pub fn Book.is_code(self, word: WireWord) -> Bool { not word.is_quoted and @phrases.has(word.text) }
+
+// The words that one word on the wire stands for. A phrase isn't looked up again.
+pub spec fn Book.meaning(self, word: WireWord) -> [Text] {
+  claim result.size > 0
+
+  if not word.is_quoted and @phrases.get(word.text) is some(phrase) { phrase } else { [word.text] }
+}
+
+pub spec fn Book.reading(self, wording: [WireWord]) -> [Text] {
+  wording.flat_map(word => @meaning(word))
+}
+
+// Reads a telegram as the person who receives it would, from its text and the book alone.
+pub fn Book.expand(self, wording: [WireWord]) -> List<Text> {
+  claim result == @reading(wording)
+
+  var expanded = List<Text>()
+  for word in wording {
+    if not word.is_quoted and @phrases.get(word.text) is some(phrase) {
+      expanded.extend(phrase)
+    } else {
+      expanded.push(word.text)
+    }
+  }
+
+  expanded
+}
+
+// Writes a word so that it can't be mistaken for code.
+pub fn Book.plain_word(self, text: Str) -> WireWord {
+  claim @meaning(result) == [text] and not @is_code(result)
+
+  WireWord { text, is_quoted: @phrases.has(text) }
+}
+
+// Writes a message with no substitutions.
+pub fn Book.plain_wording(self, message: [Text]) -> List<WireWord> {
+  claim @reading(result) == message
+  claim every word in result { not @is_code(word) }
+
+  var wording = List<WireWord>()
+  for text in message { wording.push(@plain_word(text)) }
+  wording
+}
+
+// Returns the code words whose entries mention all of `terms`.
+pub fn Book.search(self, terms: [Text]) -> List<Text> {
+  @phrases.filter_map((code, phrase) => {
+    if terms.all(term => term == code or phrase.has(term)) { copy code } else { none }
+  })
+}

@@ -1,0 +1,37 @@
+import ./tariff
+import ./wire
+
+test "code words expand once, and other words stand for themselves" {
+  book = parse("# money\n\nBADGER send money\nOTTER badger, please")
+  wording = [
+    WireWord { text: "OTTER" },
+    WireWord { text: "BADGER" },
+    WireWord { text: "NOW" },
+    WireWord { text: "BADGER", is_quoted: true },
+  ]
+  expect book.expand(wording) == ["BADGER", "PLEASE", "SEND", "MONEY", "NOW", "BADGER"]
+}
+
+test "a visitor's word that is also a code word goes in inverted commas" {
+  wording = merchants.plain_wording(["SAW", "A", "BADGER"])
+  expect wire.print(wording) == `SAW A "BADGER"`
+  expect merchants.expand(wording) == ["SAW", "A", "BADGER"]
+}
+
+test "an entry needs a phrase that can be sent, and a code word of its own" {
+  expect parse("A one\n" + each("B", "B ...", "a two", "B café")) fails BadEntry { line_number: 2 }
+}
+
+test "a search finds code words and phrases" {
+  expect merchants.search(["SEND", "MONEY"]) == ["BADGER", "BARLEY"]
+  expect merchants.search(["BADGER"]) == ["BADGER"]
+  expect merchants.search([]).size == merchants.phrases.size
+}
+
+test "every entry in the merchant's book saves money, and has a phrase of its own" {
+  for code, phrase in merchants.phrases {
+    expect tariff.chargeable_words(code) < phrase.sum(word => tariff.chargeable_words(word))
+    expect merchants.phrases.count((_, other) => other == phrase) == 1
+    expect phrase.all(word => not merchants.phrases.has(word))
+  }
+}
