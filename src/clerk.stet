@@ -1,14 +1,26 @@
 // Everything that the clerk says. Lines end in LF here, and talk.stet turns that into CR LF.
 import ./book { Book }
 import ./command { Mistake }
-import ./tariff
+import ./paper
+import ./tariff { Quote }
+import ./visit { Blank, Refusal, Reply, Visit }
+import ./wire
 
-pub const greeting: Str = """
-  ================  THE TELEGRAPH OFFICE  ================
-  Good day! Type HELP to hear what I can do.
+pub fn greeting(allowance: Size) -> Text {
   """
+    {paper.heading("THE TELEGRAPH OFFICE", '=')}
+    Good day! You have {allowance}d (that's pence) to spend, and I charge by the word.
+    Type HELP at any time to hear what I can do.
+
+    {ask_for(:address)}
+    """
+}
 
 pub const help: Str = """
+  TO address     say who the telegram is for
+  SAY message    write your message, or write it again
+  QUOTE          hear the price again
+  SEND           pay, and send the telegram
   BOOK           read the phrase book, or look in it: BOOK money
   TARIFF         see what things cost
   HELP           hear this again
@@ -23,11 +35,58 @@ pub const closing: Str = "The office is closing. Good day to you."
 
 pub fn correct(mistake: Mistake) -> Text {
   match mistake {
-    :unknown_command => "I beg your pardon? Type HELP to hear what I can do."
+    :unknown_command => "I beg your pardon? Begin an address with TO, and a message with SAY.\n"
+      + "Type HELP to hear what else I can do."
+    :no_address => ask_for(:address)
+    :no_message => ask_for(:message)
     // Only printable ASCII is echoed, since anything else might upset the terminal.
     :unsendable(character) if character is '!'..='~' =>
       "The wire has no signal for {character}. Please spell it out."
     :unsendable(_) => "The wire has no accents or special signs. Please use A to Z and 0 to 9."
+  }
+}
+
+// `visit` is as the reply left it.
+pub fn announce(reply: Reply, visit: Visit) -> Text {
+  match reply {
+    :wanted(blank) => ask_for(blank)
+    :quote(quote) => give_quote(quote, visit)
+    :refused(refusal) => refuse(refusal, visit)
+    :sent(receipt) => """
+      Tap, tap, tap... and it's gone!
+
+      {paper.telegram(receipt)}
+
+      You have {visit.purse}d left. Type TO to start another, or BYE to leave.
+      """
+  }
+}
+
+table ask_for(blank: Blank) -> Str {
+  :address => "Who is it for? Type TO and an address, such as: TO Aunt May, Leeds"
+  :message => "What's the message? Type SAY and your words, such as: SAY Arrived safely"
+}
+
+fn give_quote(quote: Quote, visit: Visit) -> Text {
+  advice = if quote.pence <= visit.purse {
+    "Type SEND to send it."
+  } else {
+    "You're {quote.pence - visit.purse}d short, I'm afraid. SAY it in fewer words."
+  }
+
+  """
+    {paper.field("To", visit.address.join(" "))}
+    {paper.field("Message", wire.print(visit.wording))}
+    I count {quote.address_words.with_noun("word", "words")} in the address and {quote.message_words} in the message.
+    With handling, that comes to {quote.pence}d, and you have {visit.purse}d.
+    {advice}
+    """
+}
+
+fn refuse(refusal: Refusal, visit: Visit) -> Text {
+  match refusal {
+    :over_budget(price) =>
+      "No credit, I'm afraid. That costs {price}d, and you have {visit.purse}d."
   }
 }
 
@@ -39,6 +98,8 @@ pub fn tariff_card() -> Text {
       Each word of the message       {tariff.message_rate}d
     A long word counts once for every {tariff.letters_per_word} letters or part of {tariff.letters_per_word}. With a
     figure in it, it counts once for every {tariff.figures_per_word} characters or part of {tariff.figures_per_word}.
+    If one of your own words is a code word in the book, it goes in
+    inverted commas, and those count as one more word.
     Punctuation isn't sent. If you need a full stop, write STOP.
     """
 }

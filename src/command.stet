@@ -1,9 +1,10 @@
 // What a visitor can type. A line is a keyword in any case, and then whatever that keyword needs.
+import ./visit { Request }
 import ./words
 
-pub type Command = book(terms: List<Text>) | tariff | help | bye
+pub type Command = request(Request) | book(terms: List<Text>) | tariff | help | bye
 
-pub type Mistake = unknown_command | unsendable(Char)
+pub type Mistake = unknown_command | no_address | no_message | unsendable(Char)
 
 pub fn parse(line: Str) -> Command fails Mistake {
   trimmed = line.trim()
@@ -11,6 +12,11 @@ pub fn parse(line: Str) -> Command fails Mistake {
   keyword = trimmed[..keyword_size].upper_ascii()
   rest = trimmed[keyword_size..].trim()
   match keyword[..] {
+    "TO" => :request(:address(parse_some_words(rest, :no_address)))
+    "SAY" => :request(:message(parse_some_words(rest, :no_message)))
+    "QUOTE" if rest.is_empty() => :request(:quote)
+    // Someone who types "send money" is writing a message, and mustn't be charged for the last one.
+    "SEND" if rest.is_empty() => :request(:send)
     "BOOK" => :book(parse_words(rest))
     "TARIFF" if rest.is_empty() => :tariff
     "HELP" | "?" => :help
@@ -23,6 +29,16 @@ fn parse_words(text: Str) -> List<Text> fails Mistake {
   words.parse(text) catch e { fail Mistake.unsendable(e.character) }
 }
 
+fn parse_some_words(text: Str, if_empty: Mistake) -> List<Text> fails Mistake {
+  found = parse_words(text)
+  if found.is_empty() { fail if_empty }
+  found
+}
+
+expect parse("to May, Leeds") == :request(:address(["MAY", "LEEDS"]))
+expect parse("to") fails :no_address
+expect parse("say ...") fails :no_message
+expect parse("send money") fails :unknown_command
 expect parse(" Help ") == :help
 expect parse("helpless") fails :unknown_command
 expect parse("bye for now") fails :unknown_command

@@ -1,4 +1,5 @@
 // These tests run the real main on a simulated network and clock.
+import tasks
 import server/scenarios { checkpoint, send_sigterm, wait, write_bytes }
 
 fn with_server(scenario: fn()) {
@@ -18,6 +19,66 @@ fn arrive(visitor: Str) {
 fn ask(visitor: Str, line: Str) -> Text {
   reply = exchange(visitor, "{line}\r\n")
   (reply.strip_suffix("\r\n\r\n> ") else panic("no prompt after {reply}")).replace("\r\n", "\n")
+}
+
+test "a visitor is quoted a price, and gets a telegram and a bill for that price" with scenarios {
+  with_server(() => {
+    arrive("ann")
+    expect ask("ann", "to May, Southampton").starts_with("What's the message?")
+    expect ask("ann", "say Saw a badger!") == """
+        To:       MAY SOUTHAMPTON
+        Message:  SAW A "BADGER"
+      I count 3 words in the address and 4 in the message.
+      With handling, that comes to 13d, and you have 24d.
+      Type SEND to send it.
+      """
+    expect ask("ann", "send") == """
+      Tap, tap, tap... and it's gone!
+
+      =============================== TELEGRAM ===============================
+        To:       MAY SOUTHAMPTON
+        Message:  SAW A "BADGER"
+      ---------------------------- AS IT IS READ -----------------------------
+        Reading:  SAW A BADGER
+      ------------------------------- CHARGES --------------------------------
+        Handling                                      2d
+        Address   MAY                    1 word       1d
+        Address   SOUTHAMPTON            2 words      2d
+        Message   SAW                    1 word       2d
+        Message   A                      1 word       2d
+        Message   "BADGER"               2 words      4d
+        Total                                        13d
+      ========================================================================
+
+      You have 11d left. Type TO to start another, or BYE to leave.
+      """
+  })
+}
+
+test "a telegram that's over budget stays on the counter" with scenarios {
+  scenarios.run(main, settings: ["--listen", "127.0.0.1:8090", "--allowance", "6"], () => {
+    arrive("ann")
+    _ = ask("ann", "to May")
+    expect ask("ann", "say hello there").contains("You're 1d short")
+    expect ask("ann", "send") == "No credit, I'm afraid. That costs 7d, and you have 6d."
+    expect ask("ann", "say café").starts_with("The wire has no accents")
+    expect ask("ann", "quote").contains("Message:  HELLO THERE")
+    expect ask("ann", "say hello").contains("comes to 5d, and you have 6d")
+    expect ask("ann", "send").contains("You have 1d left.")
+  })
+}
+
+test "visitors who type at once each have their own form and purse" with scenarios {
+  with_server(() => {
+    replies = simulate(only: [], () => tasks.map_index(3, i => {
+      exchange("visitor-{i}", "to desk {i}\nsay {"hi ".repeat(i + 1)}\nsend\nsend\n")
+    }))
+
+    for i, reply in replies {
+      expect reply.count("TELEGRAM") == 1 and reply.count("To:       DESK {i}") == 2
+      expect reply.contains("You have {18 - 2 * i}d left.")
+    }
+  })
 }
 
 test "the clerk puts up with slips, and BYE ends the visit" with scenarios {

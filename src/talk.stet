@@ -5,6 +5,7 @@ import server/listener
 import ./book
 import ./clerk
 import ./command
+import ./visit { Visit }
 
 const max_line_size = 2000
 
@@ -15,8 +16,9 @@ pub const options: listener.Options = listener.Options {
   limits: tasks.Limits { cpu: :per_slice(10s), memory: 4 << 20 },
 }
 
-pub fn handle_connection(edit connection: listener.Connection) {
-  say(edit connection, clerk.greeting)
+pub fn handle_connection(edit connection: listener.Connection, allowance: Size) {
+  var visit = Visit.new(book.merchants, allowance)
+  say(edit connection, clerk.greeting(allowance))
   loop {
     connection.send("\r\n> ")
     connection.mark_idle()  // A shutdown doesn't wait for a connection that is between requests.
@@ -31,13 +33,17 @@ pub fn handle_connection(edit connection: listener.Connection) {
 
     // People make slips, so a line that isn't a command doesn't end the visit. The listener itself
     // turns browsers away.
-    request = command.parse(line) catch mistake {
+    typed = command.parse(line) catch mistake {
       say(edit connection, clerk.correct(mistake))
       continue
     }
 
-    match request {
-      :book(terms) => say(edit connection, clerk.book_page(book.merchants, terms))
+    match typed {
+      :request(request) => {
+        reply = visit.answer(request)
+        say(edit connection, clerk.announce(reply, visit))
+      }
+      :book(terms) => say(edit connection, clerk.book_page(visit.book, terms))
       :tariff => say(edit connection, clerk.tariff_card())
       :help => say(edit connection, clerk.help)
       :bye => return say(edit connection, clerk.farewell)
