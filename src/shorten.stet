@@ -1,0 +1,177 @@
+// Finds the cheapest wording of a message. Phrases overlap, so taking the longest or the first can
+// rule out a better pair. This works back from the end of the message instead, and finds the
+// cheapest way to send what's left from each word on.
+import ./book { Book }
+import ./tariff { word_price, wording_price }
+import ./wire { WireWord }
+
+// Whether someone who reads `wording` gets `message`, without meeting a code word in `declined`.
+pub spec fn is_wording_of(
+  book: Book,
+  declined: [Text],
+  message: [Text],
+  wording: [WireWord],
+) -> Bool {
+  book.reading(wording) == message and every word in wording { is_allowed(book, declined, word) }
+}
+
+pub spec fn is_allowed(book: Book, declined: [Text], word: WireWord) -> Bool {
+  not (book.is_code(word) and declined.has(word.text))
+}
+
+// Whether `wording` says `message`, and no other text that says it costs less.
+pub spec fn is_cheapest(
+  book: Book,
+  declined: [Text],
+  message: [Text],
+  wording: [WireWord],
+) -> Bool {
+  is_wording_of(book, declined, message, wording) and every other: List<WireWord> {
+    if is_wording_of(book, declined, message, other) {
+      wording_price(wording) <= wording_price(other)
+    }
+  }
+}
+
+// The cheapest way on from one place in the message.
+type Step {
+  word: WireWord,  // the next word to send
+  covers: Size,    // how many of the visitor's words that stands for
+  total: Int,      // the price from here to the end
+}
+
+pub fn cheapest(book: Book, declined: [Text], message: [Text]) -> List<WireWord> {
+  claim is_cheapest(book, declined, message, result)
+
+  steps = plan(book, declined, message)
+  var wording = List<WireWord>(), at = 0
+  while at < message.size {
+    invariant 0 <= at <= message.size
+    invariant is_wording_of(book, declined, message[..at], wording)
+    invariant wording_price(wording) + steps[at].total == steps[0].total
+
+    prove is_best_step(book, declined, message, steps, at, steps[at])
+    wording.push(steps[at].word)
+    at += steps[at].covers
+  }
+
+  prove every other: List<WireWord> {
+    if is_wording_of(book, declined, message, other) { steps[0].total <= wording_price(other) }
+  } by {
+    nothing_beats_the_plan(book, declined, message, steps, 0, other)
+  }
+
+  wording
+}
+
+// Returns a step for each word, and then one for the end, where there's nothing left to pay.
+fn plan(book: Book, declined: [Text], message: [Text]) -> List<Step> {
+  claim is_plan(book, declined, message, result)
+
+  var steps =
+    List.filled(message.size + 1, Step { word: WireWord { text: "" }, covers: 0, total: 0 })
+  for at in reverse 0..message.size {
+    invariant steps.size == message.size + 1 and steps[message.size].total == 0
+    invariant every later in at..message.size {
+      is_best_step(book, declined, message, steps, later, steps[later])
+    }
+
+    steps[at] = best_step(book, declined, message, steps, at)
+  }
+
+  steps
+}
+
+// Needs the steps after `at`. In a tie the visitor's own word wins, so that every substitution
+// saves money.
+fn best_step(book: Book, declined: [Text], message: [Text], steps: [Step], at: Size) -> Step {
+  require at < message.size, steps.size == message.size + 1
+  claim is_best_step(book, declined, message, steps, at, result)
+
+  plain = book.plain_word(message[at])
+  var best = Step { word: plain, covers: 1, total: word_price(plain) + steps[at + 1].total }
+  spec plain_total = best.total
+  for code, phrase in book.phrases {
+    invariant is_step(book, declined, message, steps, at, best)
+    invariant best.total <= plain_total
+    invariant every seen, words in book.phrases {
+      if not _rest.has(seen) and occurs_at(message, words, at) and not declined.has(seen) {
+        best.total <= word_price(WireWord { text: seen }) + steps[at + words.size].total
+      }
+    }
+
+    end = at + phrase.size
+    if end > message.size or message[at..end] != phrase or declined.has(code) { continue }
+    word = WireWord { text: code }
+    total = word_price(word) + steps[end].total
+    if total < best.total { best = Step { word, covers: phrase.size, total } }
+  }
+
+  best
+}
+
+spec fn occurs_at(message: [Text], part: [Text], at: Int) -> Bool {
+  0 <= at and at + part.size <= message.size and message[at..at + part.size] == part
+}
+
+// Whether `step` is a way on from `at`, with the right total.
+spec fn is_step(
+  book: Book,
+  declined: [Text],
+  message: [Text],
+  steps: [Step],
+  at: Int,
+  step: Step,
+) -> Bool {
+  steps.size == message.size + 1
+    and is_allowed(book, declined, step.word)
+    and occurs_at(message, book.meaning(step.word), at)
+    and step.covers == book.meaning(step.word).size
+    and step.total == word_price(step.word) + steps[at + step.covers].total
+}
+
+spec fn is_best_step(
+  book: Book,
+  declined: [Text],
+  message: [Text],
+  steps: [Step],
+  at: Int,
+  step: Step,
+) -> Bool {
+  is_step(book, declined, message, steps, at, step) and every word: WireWord {
+    if is_allowed(book, declined, word) and occurs_at(message, book.meaning(word), at) {
+      step.total <= word_price(word) + steps[at + book.meaning(word).size].total
+    }
+  }
+}
+
+spec fn is_plan(book: Book, declined: [Text], message: [Text], steps: [Step]) -> Bool {
+  steps.size == message.size + 1
+    and steps[message.size].total == 0
+    and every at in 0..message.size { is_best_step(book, declined, message, steps, at, steps[at]) }
+}
+
+// By induction on `other`: its first word is one of the ways on that the plan's step is no worse
+// than.
+proof fn nothing_beats_the_plan(
+  book: Book,
+  declined: [Text],
+  message: [Text],
+  steps: [Step],
+  at: Int,
+  other: [WireWord],
+) {
+  require is_plan(book, declined, message, steps), 0 <= at <= message.size
+  require is_wording_of(book, declined, message[at..], other)
+  claim steps[at].total <= wording_price(other)
+  decreases other.size
+
+  if other.first() is some(first) {
+    meaning = book.meaning(first)
+    prove other == [first] + other[1..]
+    prove book.reading(other) == meaning + book.reading(other[1..])
+    prove occurs_at(message, meaning, at)
+    prove is_best_step(book, declined, message, steps, at, steps[at])
+    nothing_beats_the_plan(book, declined, message, steps, at + meaning.size, other[1..])
+  }
+}
