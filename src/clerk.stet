@@ -3,7 +3,7 @@ import ./book { Book }
 import ./command { Mistake }
 import ./paper
 import ./tariff { Quote }
-import ./visit { Blank, Refusal, Reply, Visit }
+import ./visit { Blank, Offer, Refusal, Reply, Visit }
 import ./wire
 
 pub fn greeting(allowance: Size) -> Text {
@@ -19,6 +19,9 @@ pub fn greeting(allowance: Size) -> Text {
 pub const help: Str = """
   TO address     say who the telegram is for
   SAY message    write your message, or write it again
+  BARGAIN        let me shorten it with the merchant's phrase book
+  YES or NO      approve my suggestion, or keep your own words
+  NO word        strike out a code word, and I'll try again without it
   QUOTE          hear the price again
   SEND           pay, and send the telegram
   BOOK           read the phrase book, or look in it: BOOK money
@@ -50,7 +53,11 @@ pub fn correct(mistake: Mistake) -> Text {
 pub fn announce(reply: Reply, visit: Visit) -> Text {
   match reply {
     :wanted(blank) => ask_for(blank)
-    :quote(quote) => give_quote(quote, visit)
+    :quote(quote) =>
+      give_quote(quote, visit, can_bargain: not visit.wording.any(word => visit.book.is_code(word)))
+    :offer(offer) => make_offer(offer, visit)
+    :no_saving(quote) =>
+      "The book can save you nothing more.\n{give_quote(quote, visit, can_bargain: false)}"
     :refused(refusal) => refuse(refusal, visit)
     :sent(receipt) => """
       Tap, tap, tap... and it's gone!
@@ -67,11 +74,13 @@ table ask_for(blank: Blank) -> Str {
   :message => "What's the message? Type SAY and your words, such as: SAY Arrived safely"
 }
 
-fn give_quote(quote: Quote, visit: Visit) -> Text {
-  advice = if quote.pence <= visit.purse {
-    "Type SEND to send it."
-  } else {
-    "You're {quote.pence - visit.purse}d short, I'm afraid. SAY it in fewer words."
+fn give_quote(quote: Quote, visit: Visit, can_bargain: Bool) -> Text {
+  shortfall = quote.pence - visit.purse
+  advice = match (shortfall > 0, can_bargain) {
+    (false, false) => "Type SEND to send it."
+    (false, true) => "Type SEND to send it, or BARGAIN and I'll try to make it cheaper."
+    (true, false) => "You're {shortfall}d short, I'm afraid. SAY it in fewer words."
+    (true, true) => "You're {shortfall}d short. Type BARGAIN and I'll try to make it cheaper."
   }
 
   """
@@ -83,10 +92,28 @@ fn give_quote(quote: Quote, visit: Visit) -> Text {
     """
 }
 
+fn make_offer(offer: Offer, visit: Visit) -> Text {
+  codes =
+    Set.of(offer.wording.filter(word => visit.book.is_code(word)).map(word => word.text)).keys()
+  example = codes.first() else panic("an offer has a code word")
+  """
+    Let me see what the merchant's book has for us...
+    {codes.map(code => book_entry(visit.book, code)).join("\n")}
+
+    {paper.field("Message", wire.print(offer.wording))}
+    That would be {offer.price}d in place of {offer.plain_price}d, and you have {visit.purse}d.
+    Type YES to approve, or NO to keep your own words.
+    To strike out just one code word, name it: NO {example}
+    """
+}
+
 fn refuse(refusal: Refusal, visit: Visit) -> Text {
   match refusal {
     :over_budget(price) =>
       "No credit, I'm afraid. That costs {price}d, and you have {visit.purse}d."
+    :offer_is_open => "First tell me if you approve my suggestion: YES or NO?"
+    :no_offer => "I have no suggestion waiting. Type BARGAIN if you'd like one."
+    :not_offered(code) => "{code} isn't one of the code words that I suggested."
   }
 }
 
@@ -110,6 +137,10 @@ pub fn book_page(book: Book, terms: [Text]) -> Text {
     return "The book has nothing for that. Type BOOK to read all of it."
   }
 
-  entries = codes.map(code => "  {code.pad_end(10)} {book.phrases[code].join(" ")}")
+  entries = codes.map(code => book_entry(book, code))
   "THE MERCHANT'S PHRASE BOOK\n{entries.join("\n")}"
+}
+
+fn book_entry(book: Book, code: Str) -> Text {
+  "  {code.pad_end(10)} {book.phrases[code].join(" ")}"
 }

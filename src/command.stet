@@ -15,6 +15,12 @@ pub fn parse(line: Str) -> Command fails Mistake {
     "TO" => :request(:address(parse_some_words(rest, :no_address)))
     "SAY" => :request(:message(parse_some_words(rest, :no_message)))
     "QUOTE" if rest.is_empty() => :request(:quote)
+    "BARGAIN" if rest.is_empty() => :request(:bargain)
+    "YES" if rest.is_empty() => :request(:approve)
+    "NO" => {
+      codes = parse_words(rest)
+      :request(if codes.is_empty() { :reject } else { :decline(codes) })
+    }
     // Someone who types "send money" is writing a message, and mustn't be charged for the last one.
     "SEND" if rest.is_empty() => :request(:send)
     "BOOK" => :book(parse_words(rest))
@@ -36,6 +42,9 @@ fn parse_some_words(text: Str, if_empty: Mistake) -> List<Text> fails Mistake {
 }
 
 expect parse("to May, Leeds") == :request(:address(["MAY", "LEEDS"]))
+expect parse("no") == :request(:reject)
+expect parse("no badger, amber") == :request(:decline(["BADGER", "AMBER"]))
+expect parse("yes badger") fails :unknown_command
 expect parse("to") fails :no_address
 expect parse("say ...") fails :no_message
 expect parse("send money") fails :unknown_command

@@ -30,7 +30,7 @@ test "a visitor is quoted a price, and gets a telegram and a bill for that price
         Message:  SAW A "BADGER"
       I count 3 words in the address and 4 in the message.
       With handling, that comes to 13d, and you have 24d.
-      Type SEND to send it.
+      Type SEND to send it, or BARGAIN and I'll try to make it cheaper.
       """
     expect ask("ann", "send") == """
       Tap, tap, tap... and it's gone!
@@ -55,12 +55,46 @@ test "a visitor is quoted a price, and gets a telegram and a bill for that price
   })
 }
 
+test "bargaining brings a telegram within the allowance" with scenarios {
+  with_server(() => {
+    arrive("ann")
+    _ = ask("ann", "to Aunt May, Leeds")
+    expect ask("ann", "say Have arrived safely. Please send more money at once, love to all")
+      .contains("You're 5d short")
+    expect ask("ann", "bargain") == """
+      Let me see what the merchant's book has for us...
+        ACORN      HAVE ARRIVED SAFELY
+        BALLAD     PLEASE SEND
+        BEACON     MORE MONEY AT ONCE
+        FLINT      LOVE TO ALL
+
+        Message:  ACORN BALLAD BEACON FLINT
+      That would be 13d in place of 29d, and you have 24d.
+      Type YES to approve, or NO to keep your own words.
+      To strike out just one code word, name it: NO ACORN
+      """
+    expect ask("ann", "send").starts_with("First tell me")
+    expect ask("ann", "no badger") == "BADGER isn't one of the code words that I suggested."
+    expect ask("ann", "no beacon").contains("Message:  ACORN BANJO MONEY DAHLIA FLINT\n")
+    expect ask("ann", "yes").ends_with("comes to 15d, and you have 24d.\nType SEND to send it.")
+    expect ask("ann", "yes").starts_with("I have no suggestion waiting.")
+
+    telegram = ask("ann", "send")
+    expect telegram.contains("Message:  ACORN BANJO MONEY DAHLIA FLINT\n")
+    expect telegram.contains(
+      "HAVE ARRIVED SAFELY PLEASE SEND MORE MONEY AT ONCE LOVE TO\n            ALL\n"
+    )
+    expect telegram.contains("You have 9d left.")
+  })
+}
+
 test "a telegram that's over budget stays on the counter" with scenarios {
   scenarios.run(main, settings: ["--listen", "127.0.0.1:8090", "--allowance", "6"], () => {
     arrive("ann")
     _ = ask("ann", "to May")
     expect ask("ann", "say hello there").contains("You're 1d short")
     expect ask("ann", "send") == "No credit, I'm afraid. That costs 7d, and you have 6d."
+    expect ask("ann", "bargain").ends_with("You're 1d short, I'm afraid. SAY it in fewer words.")
     expect ask("ann", "say café").starts_with("The wire has no accents")
     expect ask("ann", "quote").contains("Message:  HELLO THERE")
     expect ask("ann", "say hello").contains("comes to 5d, and you have 6d")

@@ -1,6 +1,7 @@
 // One visitor's dealings at the counter: their purse, the form that they're filling in, and the
 // rules for sending it. `Visit.answer` is the only way to change any of those.
 import ./book { Book }
+import ./shorten
 import ./tariff { Item, Quote }
 import ./wire { WireWord }
 
@@ -11,10 +12,16 @@ pub type Visit {
   pub readonly message: List<Text> = [],  // the visitor's own words
   pub readonly wording: List<WireWord> = [],  // what would go down the wire
   pub readonly quoted: Int? = none,  // the price that the visitor was given, while it stands
+  pub readonly offer: Offer? = none,  // the suggestion that is waiting for a yes or a no
 }
   claim @book.reading(@wording) == @message
   claim if @quoted is some(pence) { pence == tariff.telegram_price(@address, @wording) }
-  claim if @quoted is not none { @address.size > 0 and @message.size > 0 }
+  claim if @quoted is not none or @offer is not none { @address.size > 0 and @message.size > 0 }
+  claim @quoted is none or @offer is none
+  claim if @offer is some(offer) {
+    shorten.is_cheapest(@book, offer.declined, @message, offer.wording)
+      and offer.price == tariff.telegram_price(@address, offer.wording)
+  }
 
 pub fn Visit.new(book: Book, allowance: Size) -> Visit {
   claim result.purse == allowance and result.quoted is none
@@ -22,14 +29,35 @@ pub fn Visit.new(book: Book, allowance: Size) -> Visit {
   Visit { book, purse: allowance }
 }
 
-pub type Request = address(List<Text>) | message(List<Text>) | quote | send
+pub type Request =
+  | address(List<Text>)
+  | message(List<Text>)
+  | quote
+  | bargain
+  | approve              // the whole offer
+  | reject               // the whole offer
+  | decline(List<Text>)  // some of its code words
+  | send
 
-pub type Reply = quote(Quote) | sent(Receipt) | wanted(Blank) | refused(Refusal)
+pub type Reply =
+  | quote(Quote)
+  | offer(Offer)
+  | no_saving(Quote)  // Bargaining found nothing better than the visitor's own words.
+  | sent(Receipt)
+  | wanted(Blank)
+  | refused(Refusal)
 
 // The part of the form that has to be filled in next.
 pub type Blank = address | message
 
-pub type Refusal = over_budget(price: Int)
+pub type Refusal = over_budget(price: Int) | offer_is_open | no_offer | not_offered(code: Text)
+
+pub data Offer {
+  wording: List<WireWord>,
+  declined: List<Text>,  // the code words that the visitor has turned down for this message
+  price: Int,
+  plain_price: Int,  // what the telegram costs with no substitutions
+}
 
 pub data Receipt {
   address: List<Text>,
@@ -40,11 +68,13 @@ pub data Receipt {
 }
 
 pub fn Visit.answer(edit self, request: Request) -> Reply {
-  // A quote stands from the reply that gives it until the next reply that isn't a refusal.
+  // A quote or an offer stands from the reply that gives it until the next that isn't a refusal.
   claim match result {
-    :quote(quote) => @quoted is some(pence) and pence == quote.pence
+    :quote(quote) | :no_saving(quote) => @quoted is some(pence) and pence == quote.pence
+    :offer(offer) => @offer == offer
+    :sent(_) | :wanted(_) =>
+      @quoted is none and @offer is none and (@address.is_empty() or @message.is_empty())
     :refused(_) => identical(self, old self)
-    :sent(_) | :wanted(_) => @quoted is none
   }
 
   // A telegram is sent exactly when the visitor asks for that, and can pay what they were quoted.
@@ -73,40 +103,62 @@ pub fn Visit.answer(edit self, request: Request) -> Reply {
   }
 
   // Only the visitor writes on the form, and sending it leaves a blank one.
-  claim @address
-    == if request is :address(words) {
-      words
-    } else if result is :sent(_) {
-      []
-    } else {
-      old @address
-    }
+  claim match request {
+    :address(words) => @address == words and @message == old @message
+    :message(words) => @message == words and @address == old @address
+    :send if result is :sent(_) => @address.is_empty() and @message.is_empty()
+    else => @address == old @address and @message == old @message
+  }
 
-  claim @message
-    == if request is :message(words) {
-      words
-    } else if result is :sent(_) {
-      []
-    } else {
-      old @message
-    }
+  // Code words only get onto the form when the visitor approves the offer that has them.
+  claim if request is :approve and old @offer is some(offer) {
+    @wording == offer.wording and result is :quote(quote) and quote.pence == offer.price
+  } else {
+    @wording == old @wording or every word in @wording { not @book.is_code(word) }
+  }
+
+  // Bargaining starts with the whole book, and only leaves out what the visitor declines. If
+  // there's no offer to make, the form already has the cheapest wording.
+  claim if request is :bargain and @blank() is none { @has_cheapest(result, []) }
+  claim if request is :decline(codes) and old @offer is some(offer) and result is not :refused(_) {
+    @has_cheapest(result, offer.declined + codes)
+  }
 
   claim identical(@book, old @book)
 
   match request {
     :address(words) => {
+      offer = @offer.take()
       @quoted = none
       @address = words
-      @give_quote()
+      if offer is some(open) and @blank() is none { @bargain(open.declined) } else { @review() }
     }
     :message(words) => {
       @quoted = none
+      @offer = none
       @message = words
       @wording = @book.plain_wording(words)
-      @give_quote()
+      @review()
     }
-    :quote => @give_quote()
+    :quote => @review()
+    :bargain => if @blank() is some(blank) { :wanted(blank) } else { @bargain([]) }
+    :approve => {
+      offer = @offer.take() else return :refused(:no_offer)
+      @wording = offer.wording
+      :quote(@give_quote())
+    }
+    :reject => if @offer.take() is none { :refused(:no_offer) } else { :quote(@give_quote()) }
+    :decline(codes) => @decline(codes)
     :send => @send()
+  }
+}
+
+spec fn Visit.has_cheapest(self, reply: Reply, declined: [Text]) -> Bool {
+  match reply {
+    :offer(offer) =>
+      offer.declined == declined and shorten.is_cheapest(@book, declined, @message, offer.wording)
+    :no_saving(_) => shorten.is_cheapest(@book, declined, @message, @wording)
+    else => false
   }
 }
 
@@ -114,15 +166,57 @@ fn Visit.blank(self) -> Blank? {
   if @address.is_empty() { :address } else if @message.is_empty() { :message } else { none }
 }
 
-fn Visit.give_quote(edit self) -> Reply {
+// Says where things stand.
+fn Visit.review(edit self) -> Reply {
   if @blank() is some(blank) { return :wanted(blank) }
+  if @offer is some(offer) { :offer(offer) } else { :quote(@give_quote()) }
+}
+
+fn Visit.give_quote(edit self) -> Quote {
+  proved require @blank() is none and @offer is none
+
   quote = tariff.quote(@address, @wording)
   @quoted = quote.pence
-  :quote(quote)
+  quote
+}
+
+// Takes any code words off the form, so that turning the offer down leaves the visitor's own words.
+fn Visit.bargain(edit self, declined: [Text]) -> Reply {
+  proved require @blank() is none
+
+  @quoted = none
+  @offer = none
+  wording = shorten.cheapest(@book, declined, @message)
+  if not wording.any(word => @book.is_code(word)) {
+    @wording = wording
+    return :no_saving(@give_quote())
+  }
+
+  @wording = @book.plain_wording(@message)
+  offer = Offer {
+    wording,
+    declined,
+    price: tariff.quote(@address, wording).pence,
+    plain_price: tariff.quote(@address, @wording).pence,
+  }
+
+  @offer = offer
+  :offer(offer)
+}
+
+fn Visit.decline(edit self, codes: [Text]) -> Reply {
+  offer = @offer else return :refused(:no_offer)
+  for code in codes {
+    word = WireWord { text: code }
+    if not (@book.is_code(word) and offer.wording.has(word)) { return :refused(:not_offered(code)) }
+  }
+
+  @bargain(offer.declined + codes)
 }
 
 fn Visit.send(edit self) -> Reply {
-  price = @quoted else return @give_quote()
+  if @offer is not none { return :refused(:offer_is_open) }
+  price = @quoted else return @review()
   if price > @purse { return :refused(:over_budget(price)) }
 
   receipt = Receipt {

@@ -1,4 +1,5 @@
 import ./book
+import ./wire
 
 // The plain telegram costs 7d.
 fn fill_in(edit visit: Visit) -> Reply {
@@ -34,4 +35,53 @@ test "sending twice doesn't charge twice" {
   expect visit.answer(:send) is :sent(_)
   expect visit.answer(:send) == :wanted(:address)
   expect visit.purse == 17
+}
+
+fn with_offer() -> Visit {
+  var visit = Visit.new(book.merchants, 24)
+  _ = fill_in(edit visit)
+  expect visit.answer(:bargain) is :offer(Offer { price: 5, plain_price: 7, .. })
+  visit
+}
+
+fn sent_text(edit visit: Visit) -> Text {
+  :sent(receipt) = visit.answer(:send) else panic("nothing was sent")
+  wire.print(receipt.wording)
+}
+
+test "turning down the offer, or its only code word, leaves the visitor's own words" {
+  var visit = with_offer()
+  _ = visit.answer(each(Request.reject, Request.decline(["BADGER"])))
+  expect sent_text(edit visit) == "SEND MONEY" and visit.purse == 17
+}
+
+test "a new address keeps the offer open, at a new price" {
+  var visit = with_offer()
+  expect visit.answer(:address(["MAY", "LEEDS"])) is :offer(Offer { price: 6, plain_price: 8, .. })
+  _ = visit.answer(:approve)
+  expect sent_text(edit visit) == "BADGER" and visit.purse == 18
+}
+
+test "a new message ends the offer, and needs its own approval" {
+  var visit = with_offer()
+  if each(true, false) { _ = visit.answer(:approve) }
+  _ = visit.answer(:message(["SEND", "MONEY", "NOW"]))
+  expect visit.answer(:approve) == :refused(:no_offer)
+  expect sent_text(edit visit) == "SEND MONEY NOW"
+}
+
+test "declined code words stay out until bargaining starts again" {
+  var visit = with_offer()
+  _ = visit.answer(:message(["SEND", "MONEY", "AT", "ONCE"]))
+  _ = visit.answer(:bargain)
+  _ = visit.answer(:decline(["BARLEY"]))
+  expect visit.answer(:decline(["DAHLIA"])) is :offer(offer)
+    and wire.print(offer.wording) == "BADGER AT ONCE"
+  expect visit.answer(:bargain) is :offer(again) and wire.print(again.wording) == "BARLEY"
+}
+
+test "an approval can be taken back" {
+  var visit = with_offer()
+  for request in [Request.approve, Request.bargain, Request.reject] { _ = visit.answer(request) }
+  expect sent_text(edit visit) == "SEND MONEY"
 }
