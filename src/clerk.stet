@@ -64,9 +64,14 @@ pub fn announce(reply: Reply, visit: Visit) -> Text {
 
       {paper.telegram(receipt)}
 
-      You have {visit.purse}d left. Type TO to start another, or BYE to leave.
+      You have {visit.purse}d left. {what_next(visit.purse)}
       """
   }
+}
+
+fn what_next(purse: Size) -> Text {
+  if purse < tariff.lowest_price { return "That won't buy another, so type BYE to leave." }
+  "Type TO to start another, or BYE to leave."
 }
 
 table ask_for(blank: Blank) -> Str {
@@ -83,9 +88,15 @@ fn give_quote(quote: Quote, visit: Visit, can_bargain: Bool) -> Text {
     (true, true) => "You're {shortfall}d short. Type BARGAIN and I'll try to make it cheaper."
   }
 
+  note = if visit.wording.any(word => word.is_quoted) {
+    "\nInverted commas show that your word isn't code. They count as a word."
+  } else {
+    ""
+  }
+
   """
     {paper.field("To", visit.address.join(" "))}
-    {paper.field("Message", wire.print(visit.wording))}
+    {paper.field("Message", wire.print(visit.wording))}{note}
     I count {quote.address_words.with_noun("word", "words")} in the address and {quote.message_words} in the message.
     With handling, that comes to {quote.pence}d, and you have {visit.purse}d.
     {advice}

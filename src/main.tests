@@ -28,6 +28,7 @@ test "a visitor is quoted a price, and gets a telegram and a bill for that price
     expect ask("ann", "say Saw a badger!") == """
         To:       MAY SOUTHAMPTON
         Message:  SAW A "BADGER"
+      Inverted commas show that your word isn't code. They count as a word.
       I count 3 words in the address and 4 in the message.
       With handling, that comes to 13d, and you have 24d.
       Type SEND to send it, or BARGAIN and I'll try to make it cheaper.
@@ -98,7 +99,7 @@ test "a telegram that's over budget stays on the counter" with scenarios {
     expect ask("ann", "say café").starts_with("The wire has no accents")
     expect ask("ann", "quote").contains("Message:  HELLO THERE")
     expect ask("ann", "say hello").contains("comes to 5d, and you have 6d")
-    expect ask("ann", "send").contains("You have 1d left.")
+    expect ask("ann", "send").contains("You have 1d left. That won't buy another")
   })
 }
 

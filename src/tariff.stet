@@ -6,6 +6,7 @@ pub const address_rate = 1  // for each chargeable word
 pub const message_rate = 2  // for each chargeable word, in code or not
 pub const letters_per_word = 10
 pub const figures_per_word = 5
+pub const lowest_price = handling_fee + address_rate + message_rate
 
 // How many words `text` counts as. Long words count as several, so it doesn't pay to run them
 // together.
