@@ -1,0 +1,97 @@
+// The proofs end at the replies, so this checks the rules again on the text that a visitor reads.
+import ./book
+import ./command
+
+// Pieces of a message, as they're typed and as they should be read. Many make overlapping phrases.
+table Piece  | typed: Str     | reading: Str {
+  please     | "Please"       | "PLEASE"
+  send       | "send"         | "SEND"
+  send_money | "send money"   | "SEND MONEY"
+  more_money | "more money"   | "MORE MONEY"
+  at_once    | "at once!"     | "AT ONCE"
+  badger     | "Badger,"      | "BADGER"
+  amount     | "$1,000.50"    | "$1,000.50"
+  long       | "immediately." | "IMMEDIATELY"
+}
+
+type Pieces = List<Piece> where 1 <= it.size <= 8
+
+table Keystroke | line: Str {
+  short_address | "to May"
+  long_address  | "to Aunt May, Southampton"
+  bargain       | "bargain"
+  approve       | "yes"
+  reject        | "no"
+  no_badger     | "no badger"
+  no_dahlia     | "no dahlia"
+  quote         | "quote"
+  send          | "send"
+}
+
+// A message, and what the visitor types after it.
+type Attempt { message: Pieces, keystrokes: List<Keystroke> }
+
+fn type_line(edit visit: Visit, line: Str) -> Text {
+  :request(request) = command.parse(line) else panic("not a request")
+  reply = visit.answer(request)
+  announce(reply, visit)
+}
+
+fn between(speech: Str, start: Str, end: Str) -> Str? {
+  (try speech.cut_text(start).1).cut_text(end).0
+}
+
+fn pence_after(speech: Str, start: Str) -> Int? {
+  (try between(speech, start, "d")).trim().to_int()
+}
+
+fn words_between(speech: Str, start: Str, end: Str) -> List<Text> {
+  (between(speech, start, end) else panic("no {start}")).words().map(word => copy word)
+}
+
+// Reads the printed telegram with the printed book.
+fn decode(printed: [Text], page: Str) -> Text {
+  printed
+    .map(word => copy (between(page + "\n", "\n  {word} ", "\n") else word).trim().trim_chars("\""))
+    .join(" ")
+}
+
+test "what a visitor reads keeps the rules" (allowance: u8, attempts: List<Attempt>) {
+  page = book_page(book.merchants, [])
+  var visit = Visit.new(book.merchants, Int(allowance)), purse = Int(allowance)
+  for attempt in attempts {
+    meant = attempt.message.map(piece => piece.reading).join(" ")
+    var lines: List<Text> = ["to May", "say {attempt.message.map(piece => piece.typed).join(" ")}"]
+    for keystroke in attempt.keystrokes { lines.push(keystroke.line) }
+    lines.push("send")
+
+    var quoted: Int? = none, offered = List<Text>(), approved = List<Text>()
+    for line in lines {
+      speech = type_line(edit visit, line)
+      if pence_after(speech, "that comes to ") is some(price) {
+        quoted = price
+        if line == "yes" { approved = offered }
+      } else if speech.contains("Type YES") {
+        quoted = none
+        offered = words_between(speech, "Message:", "That would be")
+      }
+
+      is_sent = speech.contains("= TELEGRAM =")
+      expect is_sent == (line == "send" and quoted is some(price) and price <= purse)
+      if not is_sent { continue }
+
+      telegram = words_between(speech, "Message:", "\n--")
+      expect decode(telegram, page) == meant
+      expect words_between(speech, "Reading:", "\n--").join(" ") == meant
+      expect telegram == approved or telegram.join(" ").replace("\"", "") == meant
+
+      bill = (between(speech, "-\n  Handling", "  Total") else panic("no bill")).lines()
+      charged =
+        bill.sum(item => item.last_bytes(5).trim().trim_suffix("d").to_int() else panic("{item}"))
+      expect quoted == charged and pence_after(speech, "Total") == charged
+      purse -= charged
+      expect purse >= 0 and pence_after(speech, "You have ") == purse
+      quoted = none
+    }
+  }
+}
