@@ -11,7 +11,9 @@ pub const lowest_price = handling_fee + address_rate + message_rate
 // How many words `text` counts as. Long words count as several, so it doesn't pay to run them
 // together.
 pub fn chargeable_words(text: Str) -> Size {
+  // No word goes free, and a short one is never counted twice.
   claim text.is_empty() or result >= 1
+  claim text.size > figures_per_word or result <= 1
 
   has_figures = text.bytes.any(byte => byte.is_digit())
   if has_figures {

@@ -21,6 +21,8 @@ pub type Visit {
   claim if @offer is some(offer) {
     shorten.is_cheapest(@book, offer.declined, @message, offer.wording)
       and offer.price == tariff.telegram_price(@address, offer.wording)
+      and offer.plain_price == tariff.telegram_price(@address, @wording)
+      and every word in @wording { not @book.is_code(word) }
   }
 
 pub fn Visit.new(book: Book, allowance: Size) -> Visit {
@@ -123,6 +125,13 @@ pub fn Visit.answer(edit self, request: Request) -> Reply {
   claim if request is :decline(codes) and old @offer is some(offer) and result is not :refused(_) {
     @has_cheapest(result, offer.declined + codes)
   }
+
+  claim if result is :offer(offer) and request is :address(_) | :quote {
+    old @offer is some(before) and offer.declined == before.declined
+  }
+
+  // Taking the clerk's advice never costs more than ignoring it.
+  claim if result is :offer(offer) { offer.price <= tariff.telegram_price(@address, @wording) }
 
   claim identical(@book, old @book)
 
