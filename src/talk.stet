@@ -13,6 +13,7 @@ pub const options: listener.Options = listener.Options {
   idle_timeout: 10m,  // Visitors stop to think, and to read the exhibit's labels.
   shutdown_timeout: 4s,
   files_per_connection: 0,
+  memory_per_connection: 1 << 20,  // The longest form takes about 250 KB, and its bill takes more.
   limits: tasks.Limits { cpu: :per_slice(10s), memory: 4 << 20 },
 }
 

@@ -23,7 +23,7 @@ fn all_ask(visitors: [net.Conn], line: Str, expected: Str) {
 fn main() {
   program = Env.get("PROGRAM") else panic("PROGRAM isn't set")
   port = settings.port("PORT") else panic("PORT isn't set")
-  command = exec.any_program(program, ["--listen", "127.0.0.1:{port}"])
+  command = exec.any_program(program, ["--listen", "127.0.0.1:{port}", "--allowance", "5000"])
   :started(server) = exec.start(command, exec.Start { output: :pipe, error: :inherit })
     else panic("the server didn't start")
   if Exec.stream(server, :output)?.next() is none { panic("the server didn't start") }
@@ -31,7 +31,20 @@ fn main() {
   var visitors = List<net.Conn>()
   for _ in 0..100 { visitors.push(net.connect("127.0.0.1", port)) }
   for visitor in visitors { _ = reply(visitor) }
-  all_ask(visitors, "HELP", "leave the counter")
+
+  // These lines are 2,000 bytes, the longest allowed, and have as many words as will fit.
+  all_ask(visitors, "TO {"a ".repeat(998)}a", "What's the message?")
+  all_ask(visitors, "SAY I am{" a".repeat(996)}", "comes to 2997d")
+  all_ask(visitors, "SAY I am{" a".repeat(996)}a", "won't fit on the form")
+  all_ask(visitors, "BARGAIN", "2995d in place of 2997d")
+  all_ask(visitors, "YES", "comes to 2995d")
+  all_ask(visitors, "SEND", "You have 2005d left")
+
+  // Phrases overlap all the way along this one.
+  all_ask(visitors, "TO May", "What's the message?")
+  all_ask(visitors, "SAY{" please send more money at once".repeat(64)}", "comes to 771d")
+  all_ask(visitors, "BARGAIN", "259d in place of 771d")
+  all_ask(visitors, "NO BEACON", "387d in place of 771d")
 
   // On Windows, :term is a kill.
   stopped = exec.stop(server, :term, 10s)
