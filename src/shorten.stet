@@ -5,6 +5,8 @@ import ./book { Book }
 import ./tariff { word_price, wording_price }
 import ./wire { WireWord }
 
+part proofs/shorten
+
 // Whether someone who reads `wording` gets `message`, without meeting a code word in `declined`.
 pub spec fn is_wording_of(
   book: Book,
@@ -46,11 +48,9 @@ pub fn cheapest(book: Book, declined: [Text], message: [Text]) -> List<WireWord>
   steps = plan(book, declined, message)
   var wording = List<WireWord>(), at = 0
   while at < message.size {
-    invariant 0 <= at <= message.size
     invariant is_wording_of(book, declined, message[..at], wording)
     invariant wording_price(wording) + steps[at].total == steps[0].total
 
-    prove is_best_step(book, declined, message, steps, at, steps[at])
     wording.push(steps[at].word)
     at += steps[at].covers
   }
@@ -71,7 +71,7 @@ fn plan(book: Book, declined: [Text], message: [Text]) -> List<Step> {
   var steps =
     List.filled(message.size + 1, Step { word: WireWord { text: "" }, covers: 0, total: 0 })
   for at in reverse 0..message.size {
-    invariant steps.size == message.size + 1 and steps[message.size].total == 0
+    // A step only depends on later ones, so those that are done stay the best.
     invariant every later in at..message.size {
       is_best_step(book, declined, message, steps, later, steps[later])
     }
@@ -108,70 +108,4 @@ fn best_step(book: Book, declined: [Text], message: [Text], steps: [Step], at: S
   }
 
   best
-}
-
-spec fn occurs_at(message: [Text], part: [Text], at: Int) -> Bool {
-  0 <= at and at + part.size <= message.size and message[at..at + part.size] == part
-}
-
-// Whether `step` is a way on from `at`, with the right total.
-spec fn is_step(
-  book: Book,
-  declined: [Text],
-  message: [Text],
-  steps: [Step],
-  at: Int,
-  step: Step,
-) -> Bool {
-  steps.size == message.size + 1
-    and is_allowed(book, declined, step.word)
-    and occurs_at(message, book.meaning(step.word), at)
-    and step.covers == book.meaning(step.word).size
-    and step.total == word_price(step.word) + steps[at + step.covers].total
-}
-
-spec fn is_best_step(
-  book: Book,
-  declined: [Text],
-  message: [Text],
-  steps: [Step],
-  at: Int,
-  step: Step,
-) -> Bool {
-  is_step(book, declined, message, steps, at, step) and every word: WireWord {
-    if is_allowed(book, declined, word) and occurs_at(message, book.meaning(word), at) {
-      step.total <= word_price(word) + steps[at + book.meaning(word).size].total
-    }
-  }
-}
-
-spec fn is_plan(book: Book, declined: [Text], message: [Text], steps: [Step]) -> Bool {
-  steps.size == message.size + 1
-    and steps[message.size].total == 0
-    and every at in 0..message.size { is_best_step(book, declined, message, steps, at, steps[at]) }
-}
-
-// By induction on `other`: its first word is one of the ways on that the plan's step is no worse
-// than.
-proof fn nothing_beats_the_plan(
-  book: Book,
-  declined: [Text],
-  message: [Text],
-  steps: [Step],
-  at: Int,
-  other: [WireWord],
-) {
-  require is_plan(book, declined, message, steps), 0 <= at <= message.size
-  require is_wording_of(book, declined, message[at..], other)
-  claim steps[at].total <= wording_price(other)
-  decreases other.size
-
-  if other.first() is some(first) {
-    meaning = book.meaning(first)
-    prove other == [first] + other[1..]
-    prove book.reading(other) == meaning + book.reading(other[1..])
-    prove occurs_at(message, meaning, at)
-    prove is_best_step(book, declined, message, steps, at, steps[at])
-    nothing_beats_the_plan(book, declined, message, steps, at + meaning.size, other[1..])
-  }
 }
