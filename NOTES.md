@@ -15,3 +15,19 @@
 4. Nothing is sent that I can't pay for, and nothing that I can pay for is refused over money.
 5. No code word is sent unless I approved it.
 6. I only pay when a telegram is sent, and never twice for one telegram.
+
+## Other rules
+- Words are sent in capitals, so "my words" ignores case and the punctuation between words.
+- `. , : ; ! ? " ( )` and a dash by itself only separate words, but `3.50`, `1,000`, `10:30` and `.5`
+  stay whole. `' - / & $ %` are part of a word.
+- A line with any other character, such as an accented letter, is refused whole, and never altered.
+- A line that's refused or isn't understood leaves the form, the quote and the offer as they were.
+- A phrase matches whole words, even across punctuation. A phrase isn't expanded a second time.
+- The address is never put into code or expanded.
+- A substitution that saves nothing isn't offered. Among equally cheap wordings the choice is fixed,
+  but arbitrary.
+- While an offer is open, SEND is refused. TO keeps the offer at a new price, and SAY ends it.
+- BARGAIN starts again from the visitor's own words, and forgets what they approved or declined.
+- SEND and YES with words after them are refused, so that typing "send money" costs nothing.
+- A visitor may send several telegrams from one allowance. Sending one clears the whole form.
+- A line may have 2,000 bytes, and a visit ends after ten minutes of silence.
