@@ -19,7 +19,7 @@
 ## Other rules
 - Words are sent in capitals, so "my words" ignores case and the punctuation between words.
 - `. , : ; ! ? " ( )` and a dash by itself only separate words, but `3.50`, `1,000`, `10:30` and `.5`
-  stay whole. `' - / & $ %` are part of a word.
+  stay whole. `' - / & $ %` are part of a word, and the tariff counts them as letters.
 - A line with any other character, such as an accented letter, is refused whole, and never altered.
 - A line that's refused or isn't understood leaves the form, the quote and the offer as they were.
 - A phrase matches whole words, even across punctuation. A phrase isn't expanded a second time.

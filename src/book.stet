@@ -25,7 +25,12 @@ pub fn parse(source: Str) -> Book fails BadEntry {
   Book { phrases }
 }
 
-pub fn Book.is_code(self, word: WireWord) -> Bool { not word.is_quoted and @phrases.has(word.text) }
+pub fn Book.is_code(self, word: WireWord) -> Bool {
+  // The rules about approval rely on this: whatever isn't code is read as it's written.
+  claim result or @meaning(word) == [word.text]
+
+  not word.is_quoted and @phrases.has(word.text)
+}
 
 // The words that one word on the wire stands for. A phrase isn't looked up again.
 pub spec fn Book.meaning(self, word: WireWord) -> [Text] {
