@@ -119,6 +119,18 @@ pub fn Visit.answer(edit self, request: Request) -> Reply {
     @wording == old @wording or every word in @wording { not @book.is_code(word) }
   }
 
+  // What they approved stays on the form until they write a new message, bargain again or send it.
+  claim match request {
+    :address(_) | :quote | :reject => @wording == old @wording
+    :send => result is :sent(_) or @wording == old @wording
+    :message(_) | :bargain | :approve | :decline(_) => true
+  }
+
+  // An open offer outlasts QUOTE and a new address, so YES approves the wording that they saw.
+  claim if old @offer is some(before) and request is :address(_) | :quote and @address.size > 0 {
+    result is :offer(offer) and offer.wording == before.wording
+  }
+
   // Bargaining starts with the whole book, and only leaves out what the visitor declines. If
   // there's no offer to make, the form already has the cheapest wording.
   claim if request is :bargain and @blank() is none { @has_cheapest(result, []) }
@@ -140,7 +152,11 @@ pub fn Visit.answer(edit self, request: Request) -> Reply {
       offer = @offer.take()
       @quoted = none
       @address = words
-      if offer is some(open) and @blank() is none { @bargain(open.declined) } else { @review() }
+      if offer is some(open) and @blank() is none {
+        @make_offer(open.wording, open.declined)
+      } else {
+        @review()
+      }
     }
     :message(words) => {
       @quoted = none
@@ -202,6 +218,14 @@ fn Visit.bargain(edit self, declined: [Text]) -> Reply {
   }
 
   @wording = @book.plain_wording(@message)
+  @make_offer(wording, declined)
+}
+
+fn Visit.make_offer(edit self, wording: [WireWord], declined: [Text]) -> Reply {
+  proved require @blank() is none and @quoted is none
+  proved require shorten.is_cheapest(@book, declined, @message, wording)
+  proved require every word in @wording { not @book.is_code(word) }
+
   offer = Offer {
     wording,
     declined,

@@ -62,6 +62,14 @@ test "a new address keeps the offer open, at a new price" {
   expect sent_text(edit visit) == "BADGER" and visit.purse == 18
 }
 
+test "a new address keeps the approved code words, and their price" {
+  var visit = with_offer()
+  _ = visit.answer(:approve)
+  expect visit.answer(:address(["MAY", "LEEDS"]))
+    == :quote(Quote { address_words: 2, message_words: 1, pence: 6 })
+  expect sent_text(edit visit) == "BADGER" and visit.purse == 18
+}
+
 test "a new message ends the offer, and needs its own approval" {
   var visit = with_offer()
   if each(true, false) { _ = visit.answer(:approve) }
