@@ -26,7 +26,8 @@ pub type Visit {
   }
 
 pub fn Visit.new(book: Book, allowance: Size) -> Visit {
-  claim result.purse == allowance and result.quoted is none
+  claim result.purse == allowance and result.quoted is none and result.offer is none
+  claim result.address.is_empty() and result.message.is_empty() and identical(result.book, book)
 
   Visit { book, purse: allowance }
 }
@@ -77,6 +78,18 @@ pub fn Visit.answer(edit self, request: Request) -> Reply {
     :sent(_) | :wanted(_) =>
       @quoted is none and @offer is none and (@address.is_empty() or @message.is_empty())
     :refused(_) => identical(self, old self)
+  }
+
+  // A request is refused exactly when there's a reason, and the refusal gives a true one.
+  claim (result is :refused(_)) == (old self).has_reason_to_refuse(request)
+  claim if result is :refused(refusal) { @is_true_reason(request, refusal) }
+
+  // The clerk only asks for what's missing from the form.
+  claim if result is :wanted(blank) {
+    match blank {
+      :address => @address.is_empty()
+      :message => @message.is_empty()
+    }
   }
 
   // A telegram is sent exactly when the visitor asks for that, and can pay what they were quoted.
@@ -131,6 +144,9 @@ pub fn Visit.answer(edit self, request: Request) -> Reply {
     result is :offer(offer) and offer.wording == before.wording
   }
 
+  // A new message or a NO ends the offer.
+  claim if request is :message(_) | :reject { @offer is none }
+
   // Bargaining starts with the whole book, and only leaves out what the visitor declines. If
   // there's no offer to make, the form already has the cheapest wording.
   claim if request is :bargain and @blank() is none { @has_cheapest(result, []) }
@@ -176,6 +192,30 @@ pub fn Visit.answer(edit self, request: Request) -> Reply {
     :decline(codes) => @decline(codes)
     :send => @send()
   }
+}
+
+spec fn Visit.has_reason_to_refuse(self, request: Request) -> Bool {
+  match request {
+    :address(_) | :message(_) | :quote | :bargain => false
+    :approve | :reject => @offer is none
+    :decline(codes) => @offer is none or not every code in codes { @is_on_offer(code) }
+    :send => @offer is not none or (@quoted is some(pence) and pence > @purse)
+  }
+}
+
+spec fn Visit.is_true_reason(self, request: Request, refusal: Refusal) -> Bool {
+  match refusal {
+    :over_budget(price) =>
+      request is :send and price == tariff.telegram_price(@address, @wording) and price > @purse
+    :offer_is_open => request is :send and @offer is not none
+    :no_offer => request is :approve | :reject | :decline(_) and @offer is none
+    :not_offered(code) => request is :decline(codes) and codes.has(code) and not @is_on_offer(code)
+  }
+}
+
+// Whether the open offer uses `code` as a code word.
+spec fn Visit.is_on_offer(self, code: Str) -> Bool {
+  @offer is some(offer) and any word in offer.wording { word.text == code and @book.is_code(word) }
 }
 
 spec fn Visit.has_cheapest(self, reply: Reply, declined: [Text]) -> Bool {

@@ -1,5 +1,6 @@
 import ./book
 import ./wire
+import ./words
 
 // The plain telegram costs 7d.
 fn fill_in(edit visit: Visit) -> Reply {
@@ -86,6 +87,28 @@ test "declined code words stay out until bargaining starts again" {
   expect visit.answer(:decline(["DAHLIA"])) is :offer(offer)
     and wire.print(offer.wording) == "BADGER AT ONCE"
   expect visit.answer(:bargain) is :offer(again) and wire.print(again.wording) == "BARLEY"
+}
+
+// The offer is BALLAD BEACON FLINT "BADGER" NOW.
+fn with_long_offer() -> Visit {
+  var visit = with_offer()
+  _ = visit.answer(:message(words.parse("Please send more money at once, love to all. Badger now")))
+  _ = visit.answer(:bargain)
+  visit
+}
+
+test "several code words can be struck out at once" {
+  var visit = with_long_offer()
+  expect visit.answer(:decline(["FLINT", "BEACON"])) is :offer(offer)
+    and wire.print(offer.wording) == `BANJO MONEY DAHLIA LOVE TO ALL "BADGER" NOW`
+}
+
+test "a strike is refused whole if any word in it isn't code in the offer" {
+  var visit = with_long_offer()
+  before = copy visit.offer
+  wrong = each("BANJO", "BADGER", "NOW")
+  expect visit.answer(:decline(["FLINT", wrong])) == :refused(:not_offered(wrong))
+  expect visit.offer == before
 }
 
 test "an approval can be taken back" {
