@@ -59,9 +59,15 @@ pub fn Book.expand(self, wording: [WireWord]) -> List<Text> {
   expanded
 }
 
+// Whether `word` is one of the visitor's own, in inverted commas only if it needs them.
+pub spec fn Book.is_plain(self, word: WireWord) -> Bool {
+  word.is_quoted == @phrases.has(word.text)
+}
+
 // Writes a word so that it can't be mistaken for code.
 pub fn Book.plain_word(self, text: Str) -> WireWord {
   claim @meaning(result) == [text] and not @is_code(result)
+  claim @is_plain(result)
 
   WireWord { text, is_quoted: @phrases.has(text) }
 }
@@ -69,7 +75,7 @@ pub fn Book.plain_word(self, text: Str) -> WireWord {
 // Writes a message with no substitutions.
 pub fn Book.plain_wording(self, message: [Text]) -> List<WireWord> {
   claim @reading(result) == message
-  claim every word in result { not @is_code(word) }
+  claim every word in result { not @is_code(word) and @is_plain(word) }
 
   var wording = List<WireWord>()
   for text in message { wording.push(@plain_word(text)) }

@@ -35,6 +35,17 @@ pub spec fn is_cheapest(
   }
 }
 
+// What `words` cost with no substitutions.
+pub spec fn plain_price(book: Book, words: [Text]) -> Int {
+  words.sum(text => word_price(book.plain_word(text)))
+}
+
+// Whether `word` is one of the visitor's own, or else costs less than the words that it stands for.
+pub spec fn is_plain_or_saves(book: Book, word: WireWord) -> Bool {
+  book.is_plain(word)
+    or (book.is_code(word) and word_price(word) < plain_price(book, book.meaning(word)))
+}
+
 // The cheapest way on from one place in the message.
 type Step {
   word: WireWord,  // the next word to send
@@ -44,13 +55,16 @@ type Step {
 
 pub fn cheapest(book: Book, declined: [Text], message: [Text]) -> List<WireWord> {
   claim is_cheapest(book, declined, message, result)
+  claim every word in result { is_plain_or_saves(book, word) }
 
   steps = plan(book, declined, message)
   var wording = List<WireWord>(), at = 0
   while at < message.size {
     invariant is_wording_of(book, declined, message[..at], wording)
     invariant wording_price(wording) + steps[at].total == steps[0].total
+    invariant every word in wording { is_plain_or_saves(book, word) }
 
+    proof a_substitution_saves(book, declined, message, steps, at)
     wording.push(steps[at].word)
     at += steps[at].covers
   }
@@ -94,6 +108,7 @@ fn best_step(book: Book, declined: [Text], message: [Text], steps: [Step], at: S
   for code, phrase in book.phrases {
     invariant is_step(book, declined, message, steps, at, best)
     invariant best.total <= plain_total
+    invariant book.is_plain(best.word) or (book.is_code(best.word) and best.total < plain_total)
     invariant every seen, words in book.phrases {
       if not _rest.has(seen) and occurs_at(message, words, at) and not declined.has(seen) {
         best.total <= word_price(WireWord { text: seen }) + steps[at + words.size].total

@@ -86,6 +86,7 @@ test "the wording is as cheap as a search of every wording finds, and reads back
     price += term.pence + if is_quoted { 2 } else { 0 }
     if not is_quoted and entries.get(term) is some(phrase) {
       expect not struck.has(term)
+      expect term.pence < phrase.sum(own => own.pence + if entries.has(own) { 2 } else { 0 })
       reading.extend(phrase)
     } else {
       reading.push(term)

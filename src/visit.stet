@@ -24,6 +24,13 @@ pub type Visit {
       and offer.plain_price == tariff.telegram_price(@address, @wording)
       and every word in @wording { not @book.is_code(word) }
   }
+  // No word is charged for inverted commas that it doesn't need, and every code word saves money.
+  claim every word in @wording { shorten.is_plain_or_saves(@book, word) }
+  claim if @offer is some(offer) {
+    offer.price < offer.plain_price
+      and offer.wording.any(word => @book.is_code(word))
+      and every word in offer.wording { shorten.is_plain_or_saves(@book, word) }
+  }
 
 pub fn Visit.new(book: Book, allowance: Size) -> Visit {
   claim result.purse == allowance and result.quoted is none and result.offer is none
@@ -158,8 +165,8 @@ pub fn Visit.answer(edit self, request: Request) -> Reply {
     old @offer is some(before) and offer.declined == before.declined
   }
 
-  // Taking the clerk's advice never costs more than ignoring it.
-  claim if result is :offer(offer) { offer.price <= tariff.telegram_price(@address, @wording) }
+  // Taking the clerk's advice always costs less than ignoring it.
+  claim if result is :offer(offer) { offer.price < tariff.telegram_price(@address, @wording) }
 
   claim identical(@book, old @book)
 
@@ -264,8 +271,12 @@ fn Visit.bargain(edit self, declined: [Text]) -> Reply {
 fn Visit.make_offer(edit self, wording: [WireWord], declined: [Text]) -> Reply {
   proved require @blank() is none and @quoted is none
   proved require shorten.is_cheapest(@book, declined, @message, wording)
+  proved require wording.any(word => @book.is_code(word))
+  proved require every word in wording { shorten.is_plain_or_saves(@book, word) }
   proved require every word in @wording { not @book.is_code(word) }
 
+  proof shorten.savings_add_up(@book, wording)
+  proof shorten.savings_add_up(@book, @wording)
   offer = Offer {
     wording,
     declined,
