@@ -87,6 +87,12 @@ pub fn Visit.answer(edit self, request: Request) -> Reply {
     :refused(_) => identical(self, old self)
   }
 
+  // A quote counts the words that are on the form, and a bill lists the ones that were sent.
+  claim if result is :quote(quote) | :no_saving(quote) { quote.is_for(@address, @wording) }
+  claim if result is :sent(receipt) {
+    tariff.is_bill_for(receipt.items, receipt.address, receipt.wording)
+  }
+
   // A request is refused exactly when there's a reason, and the refusal gives a true one.
   claim (result is :refused(_)) == (old self).has_reason_to_refuse(request)
   claim if result is :refused(refusal) { @is_true_reason(request, refusal) }
