@@ -20,6 +20,8 @@
 - Words are sent in capitals, so "my words" ignores case and the punctuation between words.
 - `. , : ; ! ? " ( )` and a dash by itself only separate words, but `3.50`, `1,000`, `10:30` and `.5`
   stay whole. `' - / & $ %` are part of a word, and the tariff counts them as letters.
+- A point between something else and a figure is a full stop after a letter or `. ! ? ) %`, or after
+  inverted commas that close, as in `No.5`. Anywhere else it begins the number, as in `".5"` and `dose:.5`.
 - A line with any other character, such as an accented letter, is refused whole, and never altered.
 - A line that's refused or isn't understood leaves the form, the quote and the offer as they were.
 - A phrase matches whole words, even across punctuation. A phrase isn't expanded a second time.

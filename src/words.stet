@@ -35,12 +35,17 @@ fn can_be_typed(character: Char) -> Bool {
 fn is_part_of_number(text: [u8], at: Size) -> Bool {
   if not (text.get(at + 1) is some(next) and next.is_digit()) { return false }
   is_after_figure = at > 0 and text[at - 1].is_digit()
-  starts_word = at == 0 or text[at - 1].is_space() or text[at - 1] is '$' | '-' | '('
   match text[at] {
-    '.' => is_after_figure or starts_word
+    '.' => is_after_figure or not could_end_sentence(text[..at])
     ',' | ':' => is_after_figure
     else => false
   }
+}
+
+// Inverted commas may open or close, so it's what comes before them that decides.
+fn could_end_sentence(text: [u8]) -> Bool {
+  last = text.last_where(byte => byte is not '"' | '\'') else return false
+  last.is_letter() or last.is_digit() or last is '.' | '!' | '?' | ')' | '%'
 }
 
 fn is_dash(word: Str) -> Bool { word.bytes.all(byte => byte == '-') }

@@ -12,6 +12,18 @@ test "a number keeps its meaning" {
   expect parse("No.5 wait...5") == ["NO", "5", "WAIT", "5"]
 }
 
+test "a point that begins a number is kept after any mark that can't end a sentence" {
+  expect parse(`".5" '.5' "'.5'"`) == [".5", "'.5'", "'.5'"]
+  expect parse("dose:.5 1,.5;.25") == ["DOSE", ".5", "1", ".5", ".25"]
+  expect parse("1/.5 .5&.25") == ["1/.5", ".5&.25"]
+}
+
+test "a full stop doesn't become the point of the number after it" {
+  expect parse(`"stop".5 (stop).5 "5".5`) == ["STOP", "5", "STOP", "5", "5", "5"]
+  expect parse("the boys'.5 at 50%.5 what?.5")
+    == ["THE", "BOYS'", "5", "AT", "50%", "5", "WHAT", "5"]
+}
+
 test "a character that can't be sent is refused, and not dropped" {
   expect parse("Dear José") fails Unsendable { character: 'é' }
   expect parse("\u{1b}[2J") fails Unsendable { character: '\u{1b}' }
