@@ -43,3 +43,100 @@ test "no letter or figure is lost, and words read back as themselves" (keys: Lis
 fn letters_and_figures(text: Str) -> List<u8> {
   text.bytes.filter(byte => byte.is_letter() or byte.is_digit())
 }
+
+// The visitor's side: whatever words they mean, and however they punctuate them, they get those.
+table Sample | typed: Str | sent: Str {
+  letter     | "a"        | "A"
+  name       | "McCoy"    | "MCCOY"
+  possessive | "boys'"    | "BOYS'"
+  hyphened   | "to-day"   | "TO-DAY"
+  care_of    | "c/o"      | "C/O"
+  ampersand  | "&"        | "&"
+  figure     | "7"        | "7"
+  negative   | "-5"       | "-5"
+  percentage | "2.5%"     | "2.5%"
+  fraction   | ".5"       | ".5"
+  cents      | "$.05"     | "$.05"
+  thousands  | "1,000.50" | "1,000.50"
+  time       | "10:30am"  | "10:30AM"
+}
+
+table Setting | before: Str | after: Str {
+  bare        | ""          | " "
+  tabbed      | "\t"        | "\t"
+  comma       | ""          | ", "
+  colon       | ""          | ": "
+  full_stop   | ""          | ". "
+  ellipsis    | ""          | "... "
+  semicolon   | ""          | ";"
+  exclaimed   | ""          | "?! "
+  dashed      | "- "        | " -- "
+  quoted      | "\""        | "\" "
+  bracketed   | "("         | "),"
+}
+
+test "each word comes back whole, however it's punctuated" (message: List<(Setting, Sample)>) {
+  typed = message.map(((setting, word)) => "{setting.before}{word.typed}{setting.after}").join("")
+  expect parse(typed) == message.map(((_, word)) => copy word.sent)
+}
+
+test "each character joins two words, separates them, or has the line refused" {
+  for code in 0..=255 {
+    character = Char(u8(code))
+    line = "A{character}B"
+    if "ABCDEFGHIJKLMNOPQRSTUVWXYZ0123456789'-/&$%".contains("{character}") {
+      expect parse(line) == [line] and parse(line.lower_ascii()) == [line]
+    } else if " \t\r\n\u{c}.,:;!?\"()".contains("{character}") {
+      expect parse(line) == ["A", "B"]
+    } else if character is not 'a'..='z' {
+      expect parse(line) fails Unsendable { character: it } and it == character
+    }
+  }
+}
+
+// The rules in NOTES.md, a key at a time. It shares nothing with `parse`.
+fn model_words(line: Str) -> List<Text> {
+  var words: List<Text> = [""], is_in_sentence = false, is_after_figure = false
+  for at, key in line.bytes {
+    is_before_figure = line.get(at + 1) is some('0'..='9')
+    is_kept = match key {
+      ' ' | ';' | '!' | '?' | '"' | '(' | ')' => false
+      ',' | ':' => is_after_figure and is_before_figure
+      '.' => is_before_figure and (is_after_figure or not is_in_sentence)
+      else => true
+    }
+
+    if is_kept { words[words.size - 1].push(key) } else { words.push("") }
+
+    is_after_figure = key is '0'..='9'
+    is_in_sentence = match key {
+      '"' | '\'' => is_in_sentence
+      ' ' | ',' | ':' | ';' | '(' | '-' | '/' | '&' | '$' => false
+      else => true
+    }
+  }
+
+  words.filter(word => word.replace("-", "") != "").map(word => word.upper_ascii())
+}
+
+fn expect_model_words(line: Str) {
+  // The line is on both sides so that a failure shows it.
+  expect (line, parse(line)) == (line, model_words(line))
+}
+
+// Tries `start` with every ending of up to `more` keys.
+fn try_endings(start: Str, keys: Str, more: Size) {
+  expect_model_words(start)
+  if more == 0 { return }
+  for key in keys.chars { try_endings("{start}{key}", keys, more - 1) }
+}
+
+test "every short line is split as the notes say" {
+  try_endings("", "a5 '-/&$%.,:;!?\"()", 3)
+  try_endings("", "a5 -.,\"", 5)
+}
+
+test "longer lines are split as the notes say" (keys: List<u8>) {
+  keyboard = "aZ0959 '-/&$%...,,::;!?\"()"
+  expect_model_words(keys.map(key => "{Char(keyboard[Int(key) % keyboard.size])}").join(""))
+}
