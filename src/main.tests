@@ -1,6 +1,7 @@
 // These tests run the real main on a simulated network and clock.
 import tasks
 import server/scenarios { checkpoint, send_sigterm, wait, write_bytes }
+import ./model { Model }
 
 fn with_server(scenario: fn()) {
   scenarios.run(main, settings: ["--listen", "127.0.0.1:8090"], scenario)
@@ -171,5 +172,146 @@ test "a shutdown doesn't wait for an idle visitor" with scenarios {
     expect since.exit_codes() == [0]
     expect checkpoint().at - since.at < 3000
     expect exchange("ann", "") == "\r\nThe office is closing. Good day to you.\r\n"
+  })
+}
+
+// Types a command, and has the model check the reply.
+fn play(visitor: Str, edit expected: Model, line: Str) { expected.hear(line, ask(visitor, line)) }
+
+table Address | text: Str {
+  short       | "MAY"
+  long        | "BADGER SOUTHAMPTON"
+  phrase      | "THE SHIP PIER12"
+}
+
+// Pieces of a message. Many make phrases that overlap.
+table Piece  | text: Str {
+  please     | "PLEASE"
+  send_money | "SEND MONEY"
+  send_more  | "SEND MORE MONEY"
+  at_once    | "AT ONCE"
+  love       | "LOVE TO ALL"
+  code_word  | "BADGER"
+  amount     | "$1,000.50"
+  long       | "IMMEDIATELY"
+}
+
+type Pieces = List<Piece> where 1 <= it.size <= 4
+type Action = to(Address) | say(Pieces) | bargain | yes | no | strike(u8, u8?) | quote | send
+type Actions = List<Action> where it.size <= 6
+
+// A visitor writes a message, bargains, does as they like, and then tries to send it.
+type Turn { visitor: Int where 0 <= it <= 1, address: Address?, message: Pieces, actions: Actions }
+type Turns = List<Turn> where 1 <= it.size <= 5
+
+fn line_for(action: Action, expected: Model) -> Text {
+  // A strike picks from the code words on offer, and one that never is.
+  codes = expected.offered_codes() + ["ATLAS"]
+  match action {
+    :to(address) => "TO {address.text}"
+    :say(pieces) => "SAY {pieces.map(piece => piece.text).join(" ")}"
+    :bargain => "BARGAIN"
+    :yes => "YES"
+    :no => "NO"
+    :strike(one, none) => "NO {codes[Int(one) % codes.size]}"
+    :strike(one, some(other)) =>
+      "NO {codes[Int(one) % codes.size]} {codes[Int(other) % codes.size]}"
+    :quote => "QUOTE"
+    :send => "SEND"
+  }
+}
+
+test "the server agrees with a plain model of two visits" (turns: Turns) with scenarios {
+  scenarios.run(main, settings: ["--listen", "127.0.0.1:8090", "--allowance", "30"], () => {
+    names = ["ann", "bo"]
+    var models = List.filled(2, Model { purse: 30 })
+    for name in names { arrive(name) }
+    for turn in turns {
+      var actions = List<Action>()
+      if turn.address is some(address) { actions.push(:to(address)) }
+      actions += [:say(turn.message), :bargain] + turn.actions + [:send]
+      for action in actions {
+        line = line_for(action, models[turn.visitor])
+        play(names[turn.visitor], edit models[turn.visitor], line)
+      }
+    }
+  })
+}
+
+// Generated visits seldom get far into bargaining, so this tries every short way through it.
+test "the server agrees with the model on any three commands after an offer" with scenarios {
+  commands = [
+    "TO MAY LEEDS", "SAY I AM WELL", "BARGAIN", "YES", "NO", "NO FLINT BEACON", "QUOTE", "SEND",
+  ]
+  first = each(commands)
+  with_server(() => {
+    for second in commands {
+      for third in commands {
+        var expected = Model { purse: 24 }
+        arrive("ann")
+        for line in ["TO MAY", "SAY PLEASE SEND MORE MONEY AT ONCE LOVE TO ALL", "BARGAIN"] {
+          play("ann", edit expected, line)
+        }
+
+        for line in [first, second, third, "SEND"] { play("ann", edit expected, line) }
+        scenarios.close("ann")
+      }
+    }
+  })
+}
+
+test "the clerk's advice is right a penny either side of the price" with scenarios {
+  allowance = each(4..=8)
+  scenarios.run(
+    main,
+    settings: ["--listen", "127.0.0.1:8090", "--allowance", "{allowance}"],
+    () => {
+      var expected = Model { purse: allowance }
+      arrive("ann")
+
+      // It's 7d as it's written, and 5d in code.
+      for line in ["TO MAY", "SAY SEND MONEY", "SEND", "BARGAIN", "YES", "SEND"] {
+        play("ann", edit expected, line)
+      }
+    },
+  )
+}
+
+test "a line that isn't a request leaves the form, the offer and the purse alone" with scenarios {
+  asides: List<Text> = [
+    "hlep",
+    "send money",
+    "yes please",
+    "bargain hard",
+    "to",
+    "to José",
+    "say ...",
+    "say café",
+    "no é",
+    "say {"x".repeat(1997)}",
+    "help",
+    "tariff",
+    "book money",
+  ]
+  with_server(() => {
+    var expected = Model { purse: 24 }
+    arrive("ann")
+    for line in ["TO MAY", "SAY SEND MONEY AT ONCE", "BARGAIN", "NO BARLEY", "YES", "SEND"] {
+      play("ann", edit expected, line)
+      for aside in asides {
+        _ = ask("ann", aside)
+        play("ann", edit expected, "QUOTE")
+      }
+    }
+
+    expect expected.purse == 17
+  })
+}
+
+test "BOOK shows every entry of the book's file" with scenarios {
+  with_server(() => {
+    arrive("ann")
+    expect ask("ann", "book").lines()[1..].map(line => model.flatten(line))
+      == model.entries.map(entry => entry.join(" "))
   })
 }

@@ -1,0 +1,166 @@
+// A plain model of one visit, written from README.md and NOTES.md. It shares no code with the
+// program, and only sees the text that a visitor reads. src/main.tests runs it against the server.
+
+const book_file: Str = embed "phrases.txt"
+
+// The lines of the book, each a code word and then its phrase.
+pub const entries: List<List<Text>> = book_file.lines()
+  .filter(line => not line.is_blank() and not line.starts_with("#"))
+  .map(line => split(line.upper_ascii()))
+
+fn split(text: Str) -> List<Text> { text.words().map(word => copy word) }
+
+// Takes out the layout, so that it doesn't matter where lines are wrapped.
+pub fn flatten(speech: Str) -> Text { split(speech).join(" ") }
+
+fn phrase_for(word: Str) -> List<Text>? {
+  copy (try entries.first_where(entry => entry[0] == word))[1..]
+}
+
+fn is_code(word: Str) -> Bool { phrase_for(word) is not none }
+
+fn plainly(words: [Text]) -> List<Text> {
+  words.map(word => if is_code(word) { "\"{word}\"" } else { copy word })
+}
+
+fn count(printed: Str) -> Int {
+  word = printed.trim_chars("\"")
+  per_word = if word.bytes.any(byte => byte is '0'..='9') { 5 } else { 10 }
+  (word.size + per_word - 1) / per_word + if word == printed { 0 } else { 1 }
+}
+
+fn count_all(words: [Text]) -> Int { words.sum(word => count(word)) }
+
+// Tries every way of cutting the message into words and phrases.
+fn fewest_words(message: [Text], declined: [Text]) -> Int {
+  if message.is_empty() { return 0 }
+  var fewest = count_all(plainly(message[..1])) + fewest_words(message[1..], declined)
+  for entry in entries {
+    if message.first_items(entry.size - 1) == entry[1..] and not declined.has(entry[0]) {
+      fewest = min(fewest, count(entry[0]) + fewest_words(message[entry.size - 1..], declined))
+    }
+  }
+
+  fewest
+}
+
+pub data Model {
+  purse: Int,
+  address: List<Text> = [],
+  message: List<Text> = [],
+  wording: List<Text> = [],  // as it's printed
+  offer: List<Text>? = none,
+  declined: List<Text> = [],
+}
+
+pub fn Model.offered_codes(self) -> List<Text> {
+  if @offer is some(offer) { offer.filter(word => is_code(word)) } else { [] }
+}
+
+// Takes a command in capitals, and checks the clerk's reply to it.
+pub fn Model.hear(edit self, line: Str, speech: Str) {
+  reply = flatten(speech)
+  words = split(line)
+  rest = copy words[1..]
+  if words[0][..] is "YES" | "NO" and @offer is none {
+    expect reply.starts_with("I have no suggestion waiting.")
+    return
+  }
+
+  match words[0][..] {
+    "TO" => @address = rest
+    "SAY" => {
+      @wording = plainly(rest)
+      @message = rest
+      @offer = none
+    }
+    "BARGAIN" => if @is_filled_in() { @bargain([], reply) }
+    "YES" => @wording = @offer.take() else panic("no offer")
+    "NO" if rest.is_empty() => @offer = none
+    "NO" => {
+      if rest.first_where(word => not @offered_codes().has(word)) is some(wrong) {
+        expect reply == "{wrong} isn't one of the code words that I suggested."
+        return
+      }
+
+      @bargain(@declined + rest, reply)
+    }
+    "SEND" => if @is_filled_in() { return @send(reply) }
+    "QUOTE" => {}
+    else => panic("not a command: {line}")
+  }
+
+  @expect_standing(reply)
+}
+
+fn Model.is_filled_in(self) -> Bool { not @address.is_empty() and not @message.is_empty() }
+
+fn Model.price(self, wording: [Text]) -> Int { 2 + count_all(@address) + 2 * count_all(wording) }
+
+// Any of the cheapest wordings will do, so this checks the clerk's choice and then adopts it.
+fn Model.bargain(edit self, take declined: List<Text>, reply: Str) {
+  @wording = plainly(@message)
+  @declined = declined
+  @offer = none
+  fewest = fewest_words(@message, @declined)
+  if fewest == count_all(@wording) {
+    expect reply.starts_with("The book can save you nothing more.")
+    return
+  }
+
+  shown = reply.cut_text("Message:").1 else panic("no offer in {reply}")
+  offer = split(shown.cut_text("That would be").0)
+  expect count_all(offer) == fewest and not offer.any(word => @declined.has(word))
+  expect offer.flat_map(word => phrase_for(word) else [copy word.trim_chars("\"")]) == @message
+  @offer = offer
+}
+
+fn Model.expect_standing(self, reply: Str) {
+  if @address.is_empty() {
+    expect reply.starts_with("Who is it for?")
+  } else if @message.is_empty() {
+    expect reply.starts_with("What's the message?")
+  } else if @offer is some(offer) {
+    meanings = Set.of(@offered_codes())
+      .map(code => "{code} {(phrase_for(code) else panic("not code")).join(" ")}")
+    expect reply.contains(
+      "... {meanings.join(" ")} Message: {offer.join(" ")} That would be {@price(offer)}d"
+        + " in place of {@price(@wording)}d, and you have {@purse}d."
+    )
+  } else {
+    @expect_quote(reply)
+  }
+}
+
+fn Model.expect_quote(self, reply: Str) {
+  price = @price(@wording)
+  has_quotes = @wording.any(word => word.starts_with("\""))
+  next = if has_quotes { "Inverted commas" } else { "I count" }
+  advice = if price > @purse { "You're {price - @purse}d short" } else { "Type SEND" }
+  expect reply.contains("To: {@address.join(" ")} Message: {@wording.join(" ")} {next}")
+  expect reply.contains(
+    "I count {counted(count_all(@address))} in the address and {count_all(@wording)} in the message."
+      + " With handling, that comes to {price}d, and you have {@purse}d. {advice}"
+  )
+}
+
+fn counted(words: Int) -> Text {
+  if words == 1 { "1 word" } else { "{words} words" }
+}
+
+fn Model.send(edit self, reply: Str) {
+  price = @price(@wording)
+  if @offer is not none {
+    expect reply.starts_with("First tell me if you approve")
+  } else if price > @purse {
+    expect reply == "No credit, I'm afraid. That costs {price}d, and you have {@purse}d."
+  } else {
+    items = @address.map(word => "Address {word} {counted(count(word))} {count(word)}d")
+      + @wording.map(word => "Message {word} {counted(count(word))} {2 * count(word)}d")
+    expect reply.contains("= To: {@address.join(" ")} Message: {@wording.join(" ")} --")
+    expect reply.contains("- Reading: {@message.join(" ")} --")
+    expect reply.contains("- Handling 2d {items.join(" ")} Total {price}d ==")
+    expect reply.contains("You have {@purse - price}d left.")
+    self = Model { purse: @purse - price }
+  }
+}
