@@ -7,6 +7,10 @@ pub type Command = request(Request) | book(terms: List<Text>) | tariff | help | 
 pub type Mistake = unknown_command | no_address | no_message | unsendable(Char)
 
 pub fn parse(line: Str) -> Command fails Mistake {
+  // Paying or approving takes that word on a line by itself.
+  claim if succeeds and result is :request(:send) { line.trim().upper_ascii() == "SEND" }
+  claim if succeeds and result is :request(:approve) { line.trim().upper_ascii() == "YES" }
+
   trimmed = line.trim()
   keyword_size = trimmed.bytes.find_where(byte => byte.is_space()) else trimmed.size
   keyword = trimmed[..keyword_size].upper_ascii()

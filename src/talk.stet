@@ -18,6 +18,15 @@ pub const options: listener.Options = listener.Options {
 }
 
 pub fn handle_connection(edit connection: listener.Connection, allowance: Size) {
+  // A connection gets one allowance.
+  claim Visit.new.calls.size <= 1
+  claim before Visit.new(_, purse) { purse == allowance }
+
+  // The clerk only acts on the last line that it read as a command.
+  claim before Visit.answer(_, request) {
+    last command.parse returned :request(typed) and typed == request
+  }
+
   var visit = Visit.new(book.merchants, allowance)
   say(edit connection, clerk.greeting(allowance))
   loop {
