@@ -135,7 +135,17 @@ test "the clerk puts up with slips, and BYE ends the visit" with scenarios {
 test "the tariff is on show" with scenarios {
   with_server(() => {
     arrive("ann")
-    expect ask("ann", "tariff").contains("Each word of the message       2d")
+    expect ask("ann", "tariff") == """
+      THE TARIFF (d stands for pence)
+        Handling, for each telegram    2d
+        Each word of the address       1d
+        Each word of the message       2d
+      A long word counts once for every 10 letters or part of 10. With a
+      figure in it, it counts once for every 5 characters or part of 5.
+      If one of your own words is a code word in the book, it goes in
+      inverted commas, and those count as one more word.
+      Punctuation isn't sent. If you need a full stop, write STOP.
+      """
   })
 }
 
