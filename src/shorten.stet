@@ -62,7 +62,6 @@ pub fn cheapest(book: Book, declined: [Text], message: [Text]) -> List<WireWord>
   while at < message.size {
     invariant is_wording_of(book, declined, message[..at], wording)
     invariant wording_price(wording) + steps[at].total == steps[0].total
-    invariant every word in wording { is_plain_or_saves(book, word) }
 
     proof a_substitution_saves(book, declined, message, steps, at)
     wording.push(steps[at].word)

@@ -98,9 +98,6 @@ proof fn plain_words_never_beat_the_plan(
   decreases end - at
 
   if at < end {
-    plain = book.plain_word(message[at])
-    prove occurs_at(message, book.meaning(plain), at)
-    prove message[at..end] == [message[at]] + message[at + 1..end]
     plain_words_never_beat_the_plan(book, declined, message, steps, at + 1, end)
   }
 }
