@@ -13,21 +13,23 @@
 2. Expanding my telegram gives back my words, in order.
 3. The items on my bill add up to the price that I was last quoted, and that's what I pay.
 4. Nothing is sent that I can't pay for, and nothing that I can pay for is refused over money.
-5. No code word is sent unless I approved it.
+5. No code word is sent unless I approved it, and one that I approved stays until I SAY or BARGAIN again.
 6. I only pay when a telegram is sent, and never twice for one telegram.
 
 ## Other rules
 - Words are sent in capitals, so "my words" ignores case and the punctuation between words.
 - `. , : ; ! ? " ( )` and a dash by itself only separate words, but `3.50`, `1,000`, `10:30` and `.5`
   stay whole. `' - / & $ %` are part of a word, and the tariff counts them as letters.
-- A point between something else and a figure is a full stop after a letter or `. ! ? ) %`, or after
-  inverted commas that close, as in `No.5`. Anywhere else it begins the number, as in `".5"` and `dose:.5`.
+- A point just before a figure belongs to the number, as in `".5"` and `dose:.5`. But it's a full stop
+  after a letter, `. ! ? ) %` or closing inverted commas, as in `No.5`.
 - A line with any other character, such as an accented letter, is refused whole, and never altered.
+  HELP is the exception, and ignores whatever follows it.
 - A line that's refused or isn't understood leaves the form, the quote and the offer as they were.
 - A phrase matches whole words, even across punctuation. A phrase isn't expanded a second time.
 - The address is never put into code or expanded.
 - A substitution that saves nothing isn't offered. Among equally cheap wordings the choice is fixed,
   but arbitrary.
+- NO may name several code words. If any of them isn't code in the offer, none is struck out.
 - While an offer is open, SEND is refused. TO keeps the offer at a new price, and SAY ends it.
 - BARGAIN starts again from the visitor's own words, and forgets what they approved or declined.
 - SEND and YES with words after them are refused, so that typing "send money" costs nothing.
