@@ -104,6 +104,15 @@ test "a telegram that's over budget stays on the counter" with scenarios {
   })
 }
 
+test "a closing inverted comma isn't charged as a word" with scenarios {
+  with_server(() => {
+    arrive("ann")
+    _ = ask("ann", "to May")
+    expect ask("ann", "say He said 'go away.'").contains("4 in the message")
+    expect ask("ann", "say '...'").starts_with("What's the message?")
+  })
+}
+
 test "visitors who type at once each have their own form and purse" with scenarios {
   with_server(() => {
     replies = simulate(only: [], () => tasks.map_index(3, i => {
