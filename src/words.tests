@@ -80,6 +80,19 @@ test "each word comes back whole, however it's punctuated" (message: List<(Setti
   expect parse(typed) == message.map(((_, word)) => copy word.sent)
 }
 
+// Whichever marks stay on a word, the visitor is only charged for words that they wrote.
+test "punctuation around words never makes a word of its own" (
+  message: List<(List<u8>, Sample, List<u8>)>,
+) {
+  typed = message.map(((before, word, after)) => "{marks(before)} {word.typed}{marks(after)}")
+  expect parse(typed.join(" ")).size == message.size
+}
+
+fn marks(keys: [u8]) -> Text {
+  keyboard = " '-.,:;!?\"()"
+  keys.map(key => "{Char(keyboard[Int(key) % keyboard.size])}").join("")
+}
+
 test "each character joins two words, separates them, or has the line refused" {
   for code in 0..=255 {
     character = Char(u8(code))
