@@ -18,8 +18,9 @@
 
 ## Other rules
 - Words are sent in capitals, so "my words" ignores case and the punctuation between words.
-- `. , : ; ! ? " ( )` and a dash by itself only separate words, but `3.50`, `1,000`, `10:30` and `.5`
-  stay whole. `' - / & $ %` are part of a word, and the tariff counts them as letters.
+- `. , : ; ! ? " ( )` only separate words, but `3.50`, `1,000`, `10:30` and `.5` stay whole.
+  `' - / & $ %` are part of a word, and the tariff counts them as letters. But dashes and apostrophes
+  by themselves aren't a word, so they aren't sent or charged for.
 - A point just before a figure belongs to the number, as in `".5"` and `dose:.5`. But it's a full stop
   after a letter, `. ! ? ) %` or closing inverted commas, as in `No.5`.
 - A line with any other character, such as an accented letter, is refused whole, and never altered.

@@ -22,7 +22,7 @@ pub fn parse(text: Str) -> List<Text> fails Unsendable {
     spaced.push(if is_gap { ' ' } else { byte })
   }
 
-  spaced.upper_ascii().words().filter(word => not is_dash(word)).map(word => copy word)
+  spaced.upper_ascii().words().filter(word => not is_only_punctuation(word)).map(word => copy word)
 }
 
 fn can_be_typed(character: Char) -> Bool {
@@ -48,4 +48,5 @@ fn could_end_sentence(text: [u8]) -> Bool {
   last.is_letter() or last.is_digit() or last is '.' | '!' | '?' | ')' | '%'
 }
 
-fn is_dash(word: Str) -> Bool { word.bytes.all(byte => byte == '-') }
+// Dashes and single inverted commas can be part of a word, but they don't make one.
+fn is_only_punctuation(word: Str) -> Bool { word.bytes.all(byte => byte is '-' | '\'') }

@@ -129,7 +129,7 @@ fn model_words(line: Str) -> List<Text> {
     }
   }
 
-  words.filter(word => word.replace("-", "") != "").map(word => word.upper_ascii())
+  words.filter(word => word.replace("-", "").replace("'", "") != "").map(word => word.upper_ascii())
 }
 
 fn expect_model_words(line: Str) {
