@@ -104,6 +104,23 @@ test "a telegram that's over budget stays on the counter" with scenarios {
   })
 }
 
+test "the clerk doesn't ask for a shorter message when no message would do" with scenarios {
+  scenarios.run(main, settings: ["--listen", "127.0.0.1:8090", "--allowance", "5"], () => {
+    arrive("ann")
+    _ = ask("ann", "to Aunt May, Leeds")
+    for line in ["say hi", "bargain"] {
+      expect ask("ann", line)
+        .ends_with("You're 2d short, and the address is too long. Type TO and a shorter one.")
+    }
+
+    _ = ask("ann", "to May")
+    expect ask("ann", "send").contains("You have 0d left.")
+    _ = ask("ann", "to May")
+    expect ask("ann", "say hi")
+      .ends_with("You're 5d short, and the cheapest telegram is 5d. Type BYE to leave.")
+  })
+}
+
 test "a closing inverted comma isn't charged as a word" with scenarios {
   with_server(() => {
     arrive("ann")
