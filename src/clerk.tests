@@ -95,3 +95,44 @@ test "what a visitor reads keeps the rules" (allowance: u8, attempts: List<Attem
     }
   }
 }
+
+// Does just what the clerk says, a word at a time, and returns whether a telegram was sent.
+fn follow_advice(allowance: Size, take address: List<Text>, take message: List<Text>) -> Bool {
+  var visit = Visit.new(book.merchants, allowance)
+  _ = type_line(edit visit, "to {address.join(" ")}")
+  var line = "say {message.join(" ")}"
+  for _ in 0..50 {
+    speech = type_line(edit visit, line)
+    if speech.contains("= TELEGRAM =") { return true }
+    if speech.contains("Type BYE") { return false }
+
+    if speech.contains("Type SEND") {
+      line = "send"
+    } else if speech.contains("Type YES") {
+      line = "yes"
+    } else if speech.contains("Type TO") {
+      // Not even a message of one word could go to this address.
+      expect address.size > 1 and 2 + address.size + 2 > allowance
+      _ = address.pop()
+      line = "to {address.join(" ")}"
+    } else {
+      expect 2 + address.size + 2 <= allowance
+      if speech.contains("Type BARGAIN") {
+        line = "bargain"
+      } else {
+        expect speech.contains("fewer words") and message.size > 1
+        _ = message.pop()
+        line = "say {message.join(" ")}"
+      }
+    }
+  }
+
+  panic("the advice goes round in circles")
+}
+
+test "the clerk's advice leads to a telegram whenever the allowance buys one" {
+  allowance = each(0..=14)
+  address: List<Text> = List.filled(each(1..=4), "MAY")
+  message: List<Text> = ["PLEASE", "SEND", "MONEY", "NOW", "DEAR"]
+  expect follow_advice(allowance, address, copy message[..each(1..=5)]) == (allowance >= 5)
+}
