@@ -34,5 +34,7 @@
 - While an offer is open, SEND is refused. TO keeps the offer at a new price, and SAY ends it.
 - BARGAIN starts again from the visitor's own words, and forgets what they approved or declined.
 - SEND and YES with words after them are refused, so that typing "send money" costs nothing.
+- A visitor who's short is told to shorten the address if even one word couldn't be sent there, and to
+  leave if they can't afford any telegram. Otherwise they're told to bargain, or to use fewer words.
 - A visitor may send several telegrams from one allowance. Sending one clears the whole form.
 - A line may have 2,000 bytes, and a visit ends after ten minutes of silence.

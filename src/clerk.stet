@@ -80,14 +80,6 @@ table ask_for(blank: Blank) -> Str {
 }
 
 fn give_quote(quote: Quote, visit: Visit, can_bargain: Bool) -> Text {
-  shortfall = quote.pence - visit.purse
-  advice = match (shortfall > 0, can_bargain) {
-    (false, false) => "Type SEND to send it."
-    (false, true) => "Type SEND to send it, or BARGAIN and I'll try to make it cheaper."
-    (true, false) => "You're {shortfall}d short, I'm afraid. SAY it in fewer words."
-    (true, true) => "You're {shortfall}d short. Type BARGAIN and I'll try to make it cheaper."
-  }
-
   note = if visit.wording.any(word => word.is_quoted) {
     "\nInverted commas show that your word isn't code. They count as a word."
   } else {
@@ -99,8 +91,27 @@ fn give_quote(quote: Quote, visit: Visit, can_bargain: Bool) -> Text {
     {paper.field("Message", wire.print(visit.wording))}{note}
     I count {quote.address_words.with_noun("word", "words")} in the address and {quote.message_words} in the message.
     With handling, that comes to {quote.pence}d, and you have {visit.purse}d.
-    {advice}
+    {advise(quote, visit.purse, can_bargain)}
     """
+}
+
+fn advise(quote: Quote, purse: Size, can_bargain: Bool) -> Text {
+  if quote.pence <= purse {
+    if not can_bargain { return "Type SEND to send it." }
+    return "Type SEND to send it, or BARGAIN and I'll try to make it cheaper."
+  }
+
+  short = "You're {quote.pence - purse}d short"
+  price_with_one_word = quote.pence - (quote.message_words - 1) * tariff.message_rate
+  if purse < tariff.lowest_price {
+    "{short}, and the cheapest telegram is {tariff.lowest_price}d. Type BYE to leave."
+  } else if purse < price_with_one_word {
+    "{short}, and the address is too long. Type TO and a shorter one."
+  } else if can_bargain {
+    "{short}. Type BARGAIN and I'll try to make it cheaper."
+  } else {
+    "{short}, I'm afraid. SAY it in fewer words."
+  }
 }
 
 fn make_offer(offer: Offer, visit: Visit) -> Text {
