@@ -31,6 +31,8 @@ pub type Visit {
       and offer.wording.any(word => @book.is_code(word))
       and every word in offer.wording { shorten.is_plain_or_saves(@book, word) }
   }
+  // However long a visitor bargains, there's no more to remember than the book has code words.
+  claim if @offer is some(offer) { offer.declined.size <= @book.phrases.size }
 
 pub fn Visit.new(book: Book, allowance: Size) -> Visit {
   claim result.purse == allowance and result.quoted is none and result.offer is none
