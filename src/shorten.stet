@@ -10,21 +10,21 @@ part proofs/shorten
 // Whether someone who reads `wording` gets `message`, without meeting a code word in `declined`.
 pub spec fn is_wording_of(
   book: Book,
-  declined: [Text],
+  declined: Set<Text>,
   message: [Text],
   wording: [WireWord],
 ) -> Bool {
   book.reading(wording) == message and every word in wording { is_allowed(book, declined, word) }
 }
 
-pub spec fn is_allowed(book: Book, declined: [Text], word: WireWord) -> Bool {
+pub spec fn is_allowed(book: Book, declined: Set<Text>, word: WireWord) -> Bool {
   not (book.is_code(word) and declined.has(word.text))
 }
 
 // Whether `wording` says `message`, and no other text that says it costs less.
 pub spec fn is_cheapest(
   book: Book,
-  declined: [Text],
+  declined: Set<Text>,
   message: [Text],
   wording: [WireWord],
 ) -> Bool {
@@ -53,7 +53,7 @@ type Step {
   total: Int,      // the price from here to the end
 }
 
-pub fn cheapest(book: Book, declined: [Text], message: [Text]) -> List<WireWord> {
+pub fn cheapest(book: Book, declined: Set<Text>, message: [Text]) -> List<WireWord> {
   claim is_cheapest(book, declined, message, result)
   claim every word in result { is_plain_or_saves(book, word) }
 
@@ -78,7 +78,7 @@ pub fn cheapest(book: Book, declined: [Text], message: [Text]) -> List<WireWord>
 }
 
 // Returns a step for each word, and then one for the end, where there's nothing left to pay.
-fn plan(book: Book, declined: [Text], message: [Text]) -> List<Step> {
+fn plan(book: Book, declined: Set<Text>, message: [Text]) -> List<Step> {
   claim is_plan(book, declined, message, result)
 
   var steps =
@@ -97,7 +97,7 @@ fn plan(book: Book, declined: [Text], message: [Text]) -> List<Step> {
 
 // Needs the steps after `at`. In a tie the visitor's own word wins, so that every substitution
 // saves money.
-fn best_step(book: Book, declined: [Text], message: [Text], steps: [Step], at: Size) -> Step {
+fn best_step(book: Book, declined: Set<Text>, message: [Text], steps: [Step], at: Size) -> Step {
   require at < message.size, steps.size == message.size + 1
   claim is_best_step(book, declined, message, steps, at, result)
 

@@ -3,7 +3,7 @@ import ./wire
 import ./words
 
 fn shortened(phrase_book: Book, message: Str, declined: [Text] = []) -> Text {
-  wire.print(cheapest(phrase_book, declined, words.parse(message)))
+  wire.print(cheapest(phrase_book, Set.of(declined), words.parse(message)))
 }
 
 test "overlapping phrases are chosen for the whole message, and not greedily" {
@@ -76,7 +76,7 @@ test "the wording is as cheap as a search of every wording finds, and reads back
   var struck = List<Term>()
   if declined is some(term) { struck.push(term) }
   source = entries.map((code, phrase) => "{code.text} {texts(phrase).join(" ")}").join("\n")
-  printed = wire.print(cheapest(book.parse(source), texts(struck), texts(message)))
+  printed = wire.print(cheapest(book.parse(source), Set.of(texts(struck)), texts(message)))
 
   var reading = List<Term>(), price = 0
   for word in printed.words() {

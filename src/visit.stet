@@ -33,6 +33,9 @@ pub type Visit {
   }
   // However long a visitor bargains, there's no more to remember than the book has code words.
   claim if @offer is some(offer) { offer.declined.size <= @book.phrases.size }
+  claim if @offer is some(offer) {
+    every code in offer.declined { @book.phrases.has(code) }
+  }
 
 pub fn Visit.new(book: Book, allowance: Size) -> Visit {
   claim result.purse == allowance and result.quoted is none and result.offer is none
@@ -66,7 +69,7 @@ pub type Refusal = over_budget(price: Int) | offer_is_open | no_offer | not_offe
 
 pub data Offer {
   wording: List<WireWord>,
-  declined: List<Text>,  // the code words that the visitor has turned down for this message
+  declined: Set<Text>,  // the code words that the visitor has turned down for this message
   price: Int,
   plain_price: Int,  // what the telegram costs with no substitutions
 }
@@ -164,9 +167,9 @@ pub fn Visit.answer(edit self, request: Request) -> Reply {
 
   // Bargaining starts with the whole book, and only leaves out what the visitor declines. If
   // there's no offer to make, the form already has the cheapest wording.
-  claim if request is :bargain and @blank() is none { @has_cheapest(result, []) }
+  claim if request is :bargain and @blank() is none { @has_cheapest(result, Set()) }
   claim if request is :decline(codes) and old @offer is some(offer) and result is not :refused(_) {
-    @has_cheapest(result, offer.declined + codes)
+    @has_cheapest(result, offer.declined.union(Set.of(codes)))
   }
 
   claim if result is :offer(offer) and request is :address(_) | :quote {
@@ -197,7 +200,7 @@ pub fn Visit.answer(edit self, request: Request) -> Reply {
       @review()
     }
     :quote => @review()
-    :bargain => if @blank() is some(blank) { :wanted(blank) } else { @bargain([]) }
+    :bargain => if @blank() is some(blank) { :wanted(blank) } else { @bargain(Set()) }
     :approve => {
       offer = @offer.take() else return :refused(:no_offer)
       @wording = offer.wording
@@ -233,7 +236,7 @@ spec fn Visit.is_on_offer(self, code: Str) -> Bool {
   @offer is some(offer) and any word in offer.wording { word.text == code and @book.is_code(word) }
 }
 
-spec fn Visit.has_cheapest(self, reply: Reply, declined: [Text]) -> Bool {
+spec fn Visit.has_cheapest(self, reply: Reply, declined: Set<Text>) -> Bool {
   match reply {
     :offer(offer) =>
       offer.declined == declined and shorten.is_cheapest(@book, declined, @message, offer.wording)
@@ -261,8 +264,9 @@ fn Visit.give_quote(edit self) -> Quote {
 }
 
 // Takes any code words off the form, so that turning the offer down leaves the visitor's own words.
-fn Visit.bargain(edit self, declined: [Text]) -> Reply {
+fn Visit.bargain(edit self, declined: Set<Text>) -> Reply {
   proved require @blank() is none
+  proved require every code in declined { @book.phrases.has(code) }
 
   @quoted = none
   @offer = none
@@ -276,13 +280,15 @@ fn Visit.bargain(edit self, declined: [Text]) -> Reply {
   @make_offer(wording, declined)
 }
 
-fn Visit.make_offer(edit self, wording: [WireWord], declined: [Text]) -> Reply {
+fn Visit.make_offer(edit self, wording: [WireWord], declined: Set<Text>) -> Reply {
   proved require @blank() is none and @quoted is none
   proved require shorten.is_cheapest(@book, declined, @message, wording)
+  proved require every code in declined { @book.phrases.has(code) }
   proved require wording.any(word => @book.is_code(word))
   proved require every word in wording { shorten.is_plain_or_saves(@book, word) }
   proved require every word in @wording { not @book.is_code(word) }
 
+  proof no_more_than_the_book(@book, declined)
   proof shorten.savings_add_up(@book, wording)
   proof shorten.savings_add_up(@book, @wording)
   offer = Offer {
@@ -296,6 +302,13 @@ fn Visit.make_offer(edit self, wording: [WireWord], declined: [Text]) -> Reply {
   :offer(offer)
 }
 
+proof fn no_more_than_the_book(book: Book, codes: Set<Text>) {
+  require every code in codes { book.phrases.has(code) }
+  claim codes.size <= book.phrases.size
+
+  pigeonhole(codes.keys(), code => code, book.phrases.keys())
+}
+
 fn Visit.decline(edit self, codes: [Text]) -> Reply {
   offer = @offer else return :refused(:no_offer)
   for code in codes {
@@ -303,7 +316,7 @@ fn Visit.decline(edit self, codes: [Text]) -> Reply {
     if not (@book.is_code(word) and offer.wording.has(word)) { return :refused(:not_offered(code)) }
   }
 
-  @bargain(offer.declined + codes)
+  @bargain(offer.declined.union(Set.of(codes)))
 }
 
 fn Visit.send(edit self) -> Reply {

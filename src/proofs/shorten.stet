@@ -8,7 +8,7 @@ spec fn occurs_at(message: [Text], part: [Text], at: Int) -> Bool {
 // Whether `step` is a way on from `at`, with the right total.
 spec fn is_step(
   book: Book,
-  declined: [Text],
+  declined: Set<Text>,
   message: [Text],
   steps: [Step],
   at: Int,
@@ -23,7 +23,7 @@ spec fn is_step(
 
 spec fn is_best_step(
   book: Book,
-  declined: [Text],
+  declined: Set<Text>,
   message: [Text],
   steps: [Step],
   at: Int,
@@ -40,7 +40,7 @@ spec fn is_best_step(
     }
 }
 
-spec fn is_plan(book: Book, declined: [Text], message: [Text], steps: [Step]) -> Bool {
+spec fn is_plan(book: Book, declined: Set<Text>, message: [Text], steps: [Step]) -> Bool {
   steps.size == message.size + 1
     and steps[message.size].total == 0
     and every at in 0..message.size { is_best_step(book, declined, message, steps, at, steps[at]) }
@@ -50,7 +50,7 @@ spec fn is_plan(book: Book, declined: [Text], message: [Text], steps: [Step]) ->
 // than.
 proof fn nothing_beats_the_plan(
   book: Book,
-  declined: [Text],
+  declined: Set<Text>,
   message: [Text],
   steps: [Step],
   at: Int,
@@ -72,7 +72,7 @@ proof fn nothing_beats_the_plan(
 // that's no worse than sending the whole phrase plainly.
 proof fn a_substitution_saves(
   book: Book,
-  declined: [Text],
+  declined: Set<Text>,
   message: [Text],
   steps: [Step],
   at: Int,
@@ -87,7 +87,7 @@ proof fn a_substitution_saves(
 
 proof fn plain_words_never_beat_the_plan(
   book: Book,
-  declined: [Text],
+  declined: Set<Text>,
   message: [Text],
   steps: [Step],
   at: Int,
