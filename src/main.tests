@@ -200,6 +200,38 @@ test "a visitor has ten minutes to think" with scenarios {
   })
 }
 
+// Runs the counter as main does, but with few enough windows to fill.
+fn with_two_windows(scenario: fn()) {
+  scenarios.run(() => {
+    has_listened = listener.serve(
+      "127.0.0.1",
+      scenarios.port,
+      listener.Options { ..talk.options, max_connections: 2 },
+      _ => {},
+      connection => talk.handle_connection(edit connection, 24),
+      talk.send_goodbye,
+    )
+    if has_listened { 0 } else { 1 }
+  }, scenario)
+}
+
+fn be_turned_away(visitor: Str) {
+  reply = write_bytes(visitor, "", 10s)
+  expect reply.bytes() == "\r\nEvery window is busy. Please call again shortly.\r\n"
+  scenarios.close(visitor)
+}
+
+test "a visitor who's reading the greeting keeps their window in a crowd" with scenarios {
+  with_two_windows(() => {
+    arrive("ann")
+    arrive("bo")
+    _ = ask("bo", "to May")
+    wait(6s)
+    be_turned_away("cy")
+    expect ask("ann", "to May").starts_with("What's the message?")
+  })
+}
+
 test "a shutdown doesn't wait for an idle visitor" with scenarios {
   with_server(() => {
     arrive("ann")
