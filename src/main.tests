@@ -232,6 +232,27 @@ test "a visitor who's reading the greeting keeps their window in a crowd" with s
   })
 }
 
+test "a window is kept until its visitor leaves or has had ten minutes" with scenarios {
+  lines_typed = each(0..=3)
+  does_leave = each(true, false)
+  with_two_windows(() => {
+    for visitor in ["ann", "bo"] {
+      arrive(visitor)
+      for line in ["to May", "say send money", "bargain"][..lines_typed] { _ = ask(visitor, line) }
+    }
+
+    for pause in [0s, 10s, 9m] {
+      wait(pause)
+      be_turned_away("cy")
+      expect exchange("ann", "") == "" and exchange("bo", "") == ""
+    }
+
+    if does_leave { _ = exchange("ann", "bye\n") } else { wait(1m) }
+    wait(5s)
+    arrive("cy")
+  })
+}
+
 test "a shutdown doesn't wait for an idle visitor" with scenarios {
   with_server(() => {
     arrive("ann")
