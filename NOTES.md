@@ -38,3 +38,4 @@
   leave if they can't afford any telegram. Otherwise they're told to bargain, or to use fewer words.
 - A visitor may send several telegrams from one allowance. Sending one clears the whole form.
 - A line may have 2,000 bytes, and a visit ends after ten minutes of silence.
+- When every window is busy, a newcomer is turned away. Nobody who's been greeted gives way to them.

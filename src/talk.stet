@@ -10,7 +10,8 @@ import ./visit { Visit }
 const max_line_size = 2000
 
 pub const options: listener.Options = listener.Options {
-  idle_timeout: 10m,  // Visitors stop to think, and to read the exhibit's labels.
+  idle_timeout: 10m,        // Visitors stop to think, and to read the exhibit's labels.
+  evict_when_full: :never,  // They may do that before they type anything, and in a crowd.
   shutdown_timeout: 4s,
   files_per_connection: 0,
   memory_per_connection: 1 << 20,  // The longest form takes about 250 KB, and its bill takes more.
