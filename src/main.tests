@@ -253,6 +253,22 @@ test "a window is kept until its visitor leaves or has had ten minutes" with sce
   })
 }
 
+test "a second server on the same port says why it can't start" with scenarios {
+  with_server(() => {
+    second = scenarios.run_command("--listen 127.0.0.1:8090")
+    expect second.exit_code == 1 and second.stdout == ""
+    expect second.stderr.contains("the address is already in use")
+    arrive("ann")
+  })
+}
+
+test "a bad option stops the server from starting" with scenarios {
+  arguments = each("", "--listen nowhere", "--listen 127.0.0.1:8090 --allowance -1")
+  scenarios.run(main, autostart: false, () => {
+    expect scenarios.run_command(arguments).exit_code == 2
+  })
+}
+
 test "a shutdown doesn't wait for an idle visitor" with scenarios {
   with_server(() => {
     arrive("ann")
