@@ -162,12 +162,23 @@ pub fn Visit.answer(edit self, request: Request) -> Reply {
     result is :offer(offer) and offer.wording == before.wording
   }
 
+  // Writing a message or bargaining leaves only their own words on the form.
+  claim if request is :message(_) or result is :offer(_) | :no_saving(_) {
+    every word in @wording { not @book.is_code(word) }
+  }
+
+  // The clerk only says that the book can't help after looking in it.
+  claim if result is :no_saving(_) { request is :bargain | :decline(_) }
+
   // A new message or a NO ends the offer.
   claim if request is :message(_) | :reject { @offer is none }
 
   // Bargaining starts with the whole book, and only leaves out what the visitor declines. If
-  // there's no offer to make, the form already has the cheapest wording.
-  claim if request is :bargain and @blank() is none { @has_cheapest(result, Set()) }
+  // there's no offer to make, their own words are the cheapest.
+  claim if request is :bargain and @address.size > 0 and @message.size > 0 {
+    @has_cheapest(result, Set())
+  }
+
   claim if request is :decline(codes) and old @offer is some(offer) and result is not :refused(_) {
     @has_cheapest(result, offer.declined.union(Set.of(codes)))
   }
