@@ -23,9 +23,18 @@ pub fn handle_connection(edit connection: listener.Connection, allowance: Size) 
   claim Visit.new.calls.size <= 1
   claim before Visit.new(_, purse) { purse == allowance }
 
-  // The clerk only acts on the last line that it read as a command.
+  // The clerk only acts on the last line that it read as a command, just as it was typed.
+  claim before command.parse(line) {
+    last listener.Connection.read_line returned bytes and line == bytes.utf8_lossy()
+  }
+
   claim before Visit.answer(_, request) {
     last command.parse returned :request(typed) and typed == request
+  }
+
+  // It makes no more requests than it has read lines.
+  claim before Visit.answer(_, _) {
+    Visit.answer.calls.size < listener.Connection.read_line.calls.size
   }
 
   var visit = Visit.new(book.merchants, allowance)
