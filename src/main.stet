@@ -13,6 +13,11 @@ data Options is cli.Cli {
   allowance: Size = 24,  // the pence that each visitor may spend
 }
 
+// Each visitor gets the allowance that the owner set.
+claim before talk.handle_connection(_, allowance) {
+  any cli.read<Options>(_, _, _, _, _) returned options { allowance == options.allowance }
+}
+
 // The exit code is 2 for a bad option, and 1 for any other failure.
 fn main() {
   Options { listen: address, allowance } = cli.read<Options>("telegraph")

@@ -5,7 +5,8 @@ import ./shorten
 import ./tariff { Item, Quote }
 import ./wire { WireWord }
 
-pub type Visit {
+// It's unique, so that nobody can keep a copy with a fuller purse.
+pub unique type Visit {
   pub readonly book: read Book,
   pub readonly purse: Size,  // the pence that are left of the allowance
   pub readonly address: List<Text> = [],
@@ -14,6 +15,7 @@ pub type Visit {
   pub readonly quoted: Int? = none,  // the price that the visitor was given, while it stands
   pub readonly offer: Offer? = none,  // the suggestion that is waiting for a yes or a no
 }
+  claim every method { @purse <= old @purse }
   claim @book.reading(@wording) == @message
   claim if @quoted is some(pence) { pence == tariff.telegram_price(@address, @wording) }
   claim if @quoted is not none or @offer is not none { @address.size > 0 and @message.size > 0 }
