@@ -7,6 +7,15 @@
   phrase that they never wrote. So it goes in inverted commas, which count as one more word.
 - **What does "cheapest" mean once the visitor turns a substitution down?** The cheapest wording that
   doesn't use that code word anywhere in the message.
+- **Should marks that touch a word hide a phrase?** They do: `'come home'` and `send money--at once`
+  keep their marks, and BARGAIN finds nothing in them. Taking the marks off would find the phrases, but
+  would have to guess at words such as `'tis` and `boys'`.
+- **May a visitor run words together?** They may: `I-AM-WELL` counts as one word, which can beat the
+  book. The alternative is to count each part between hyphens, which wouldn't stop `IAMWELL`.
+- **Should `NO ...` or `NO ?` turn the whole offer down?** They do, since punctuation isn't a word. The
+  alternative is to ask again, as the clerk does for `NO!` and `YES.`
+- **Should HELP look at what follows it?** It doesn't, so `HELP money` gives the usual list. The
+  alternative is help on a topic, or a refusal.
 
 ## What must always hold
 1. The clerk's suggestion is the cheapest wording that the book allows, even where phrases overlap.
@@ -37,5 +46,7 @@
 - A visitor who's short is told to shorten the address if even one word couldn't be sent there, and to
   leave if they can't afford any telegram. Otherwise they're told to bargain, or to use fewer words.
 - A visitor may send several telegrams from one allowance. Sending one clears the whole form.
+- `?` means HELP, and QUIT means BYE.
+- If a connection's first line looks like a browser's, even as `SAY see HTTP/1.1` does, it's closed.
 - A line may have 2,000 bytes, and a visit ends after ten minutes of silence.
 - When every window is busy, a newcomer is turned away. Nobody who's been greeted gives way to them.

@@ -8,8 +8,8 @@ pub const letters_per_word = 10
 pub const figures_per_word = 5
 pub const lowest_price = handling_fee + address_rate + message_rate
 
-// How many words `text` counts as. Long words count as several, so it doesn't pay to run them
-// together.
+// How many words `text` counts as. A long word counts as several, which limits what's saved by
+// running words together.
 pub fn chargeable_words(text: Str) -> Size {
   // No word goes free, and a short one is never counted twice.
   claim text.is_empty() or result >= 1
