@@ -1,21 +1,7 @@
 # Notes
 
 ## Open questions about the spec
-- **Whose allowance is it?** The spec has no names or tickets, so each connection is one visitor with
-  a fresh allowance. Anyone who connects again gets another, and nothing is saved.
-- **What if a visitor's own word is also a code word?** Sent as it is, it would be expanded into a
-  phrase that they never wrote. So it goes in inverted commas, which count as one more word.
-- **What does "cheapest" mean once the visitor turns a substitution down?** The cheapest wording that
-  doesn't use that code word anywhere in the message.
-- **Should marks that touch a word hide a phrase?** They do: `'come home'` and `send money--at once`
-  keep their marks, and BARGAIN finds nothing in them. Taking the marks off would find the phrases, but
-  would have to guess at words such as `'tis` and `boys'`.
-- **May a visitor run words together?** They may: `I-AM-WELL` counts as one word, which can beat the
-  book. The alternative is to count each part between hyphens, which wouldn't stop `IAMWELL`.
-- **Should `NO ...` or `NO ?` turn the whole offer down?** They do, since punctuation isn't a word. The
-  alternative is to ask again, as the clerk does for `NO!` and `YES.`
-- **Should HELP look at what follows it?** It doesn't, so `HELP money` gives the usual list. The
-  alternative is help on a topic, or a refusal.
+None.
 
 ## What must always hold
 1. The clerk's suggestion is the cheapest wording that the book allows, even where phrases overlap.
@@ -24,22 +10,32 @@
 4. Nothing is sent that I can't pay for, and nothing that I can pay for is refused over money.
 5. No code word is sent unless I approved it, and one that I approved stays until I SAY or BARGAIN again.
 6. I only pay when a telegram is sent, and never twice for one telegram.
+7. In a message with no figure, putting single inverted commas around some words, or a dash in place of
+   a space, changes neither the clerk's offer nor the price.
+8. Every letter and figure that I type comes back in the reading, in order.
 
 ## Other rules
+- An allowance belongs to one connection. Anyone who connects again gets another, and nothing is saved.
 - Words are sent in capitals, so "my words" ignores case and the punctuation between words.
 - `. , : ; ! ? " ( )` only separate words, but `3.50`, `1,000`, `10:30` and `.5` stay whole.
   `' - / & $ %` are part of a word, and the tariff counts them as letters. But dashes and apostrophes
   by themselves aren't a word, so they aren't sent or charged for.
 - A point just before a figure belongs to the number, as in `".5"` and `dose:.5`. But it's a full stop
   after a letter, `. ! ? ) %` or closing inverted commas, as in `No.5`.
-- A line with any other character, such as an accented letter, is refused whole, and never altered.
-  HELP is the exception, and ignores whatever follows it.
+- A visitor may run words together, with single hyphens or without, even where that beats the book.
+- A visitor's own word that's also a code word goes in inverted commas, at one more word.
+- A line with a character that isn't a letter, a figure, a space or one of the marks above is refused
+  whole, and never altered. An accented letter is one.
+- HELP ignores whatever follows it, even such a character.
 - A line that's refused or isn't understood leaves the form, the quote and the offer as they were.
 - A phrase matches whole words, even across punctuation. A phrase isn't expanded a second time.
 - The address is never put into code or expanded.
 - A substitution that saves nothing isn't offered. Among equally cheap wordings the choice is fixed,
   but arbitrary.
 - NO may name several code words. If any of them isn't code in the offer, none is struck out.
+- A declined code word is out for the whole message, and the next offer is the cheapest without it.
+- Only NO by itself turns the whole offer down. With marks and no word, as in `NO ?` or `NO ...`, it
+  isn't understood.
 - While an offer is open, SEND is refused. TO keeps the offer at a new price, and SAY ends it.
 - BARGAIN starts again from the visitor's own words, and forgets what they approved or declined.
 - SEND and YES with words after them are refused, so that typing "send money" costs nothing.
