@@ -7,9 +7,13 @@ pub type Command = request(Request) | book(terms: List<Text>) | tariff | help | 
 pub type Mistake = unknown_command | no_address | no_message | unsendable(Char)
 
 pub fn parse(line: Str) -> Command fails Mistake {
-  // Paying or approving takes that word on a line by itself.
+  // Paying, approving or turning a whole offer down takes that word on a line by itself.
   claim if succeeds and result is :request(:send) { line.trim().upper_ascii() == "SEND" }
   claim if succeeds and result is :request(:approve) { line.trim().upper_ascii() == "YES" }
+  claim if succeeds and result is :request(:reject) { line.trim().upper_ascii() == "NO" }
+
+  // A strike with no word would have the clerk bargain again.
+  claim if succeeds and result is :request(:decline(codes)) { codes.size > 0 }
 
   trimmed = line.trim()
   keyword_size = trimmed.bytes.find_where(byte => byte.is_space()) else trimmed.size
@@ -21,10 +25,9 @@ pub fn parse(line: Str) -> Command fails Mistake {
     "QUOTE" if rest.is_empty() => :request(:quote)
     "BARGAIN" if rest.is_empty() => :request(:bargain)
     "YES" if rest.is_empty() => :request(:approve)
-    "NO" => {
-      codes = parse_words(rest)
-      :request(if codes.is_empty() { :reject } else { :decline(codes) })
-    }
+    "NO" if rest.is_empty() => :request(:reject)
+    // Someone who types "no ?" is unsure, and mustn't lose the offer or their strikes.
+    "NO" => :request(:decline(parse_some_words(rest, :unknown_command)))
     // Someone who types "send money" is writing a message, and mustn't be charged for the last one.
     "SEND" if rest.is_empty() => :request(:send)
     "BOOK" => :book(parse_words(rest))
@@ -46,7 +49,8 @@ fn parse_some_words(text: Str, if_empty: Mistake) -> List<Text> fails Mistake {
 }
 
 expect parse("to May, Leeds") == :request(:address(["MAY", "LEEDS"]))
-expect parse("no") == :request(:reject)
+expect parse(each("no", " No \t")) == :request(:reject)
+expect parse(each("no!", "no ?", "no ...", "no -", "no -- ''", `no ("")`)) fails :unknown_command
 expect parse("no badger, amber") == :request(:decline(["BADGER", "AMBER"]))
 expect parse("yes badger") fails :unknown_command
 expect parse("to") fails :no_address

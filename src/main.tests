@@ -130,6 +130,18 @@ test "a closing inverted comma isn't charged as a word" with scenarios {
   })
 }
 
+test "a visitor who's unsure keeps the offer and their strikes" with scenarios {
+  with_server(() => {
+    arrive("ann")
+    for line in ["TO Mum", "SAY Have arrived safely, send money at once", "BARGAIN", "NO acorn"] {
+      _ = ask("ann", line)
+    }
+
+    for line in ["NO ?", "NO ..."] { expect ask("ann", line) == ask("ann", "NO!") }
+    expect ask("ann", "NO barley").contains("Message:  HAVE ABACUS BADGER DAHLIA\n")
+  })
+}
+
 test "visitors who type at once each have their own form and purse" with scenarios {
   with_server(() => {
     replies = simulate(only: [], () => tasks.map_index(3, i => {
@@ -393,6 +405,8 @@ test "a line that isn't a request leaves the form, the offer and the purse alone
     "say ...",
     "say café",
     "no é",
+    "no ?",
+    "no ...",
     "say {"x".repeat(1997)}",
     "help",
     "tariff",
