@@ -130,6 +130,27 @@ test "a closing inverted comma isn't charged as a word" with scenarios {
   })
 }
 
+// Fills in a new visitor's form, and checks what's on it and what it costs.
+fn write_to_mum(visitor: Str, message: Str, form: Str, pence: Int) {
+  arrive(visitor)
+  _ = ask(visitor, "TO Mum")
+  reply = ask(visitor, "SAY {message}")
+  expect reply.contains("Message:  {form}\n") and reply.contains("comes to {pence}d,")
+}
+
+fn expect_offer(reply: Str, wording: Str, pence: Int) {
+  expect reply.contains("Message:  {wording}\nThat would be {pence}d ")
+}
+
+test "a dash doesn't hide a phrase" with scenarios {
+  message =
+    each("Have arrived safely--send money--at once", "Have arrived safely--send money---at once")
+  with_server(() => {
+    write_to_mum("ann", message, "HAVE ARRIVED SAFELY SEND MONEY AT ONCE", 17)
+    expect_offer(ask("ann", "BARGAIN"), "ACORN BARLEY", 7)
+  })
+}
+
 test "a visitor who's unsure keeps the offer and their strikes" with scenarios {
   with_server(() => {
     arrive("ann")
