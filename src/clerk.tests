@@ -136,3 +136,53 @@ test "the clerk's advice leads to a telegram whenever the allowance buys one" {
   message: List<Text> = ["PLEASE", "SEND", "MONEY", "NOW", "DEAR"]
   expect follow_advice(allowance, address, copy message[..each(1..=5)]) == (allowance >= 5)
 }
+
+// Parts of a message with no figure. Many make phrases, and some have marks of their own.
+table Passage | typed: Str {
+  arrived     | "Have arrived safely"
+  send        | "send"
+  more_money  | "more money"
+  money       | "money"
+  at_once     | "at once"
+  come_home   | "Come home."
+  worry       | "don't worry,"
+  code_words  | "badger dahlia"
+  hyphened    | "mother-in-law"
+  elided      | "'tis the boys'"
+  broken_off  | "pre- and -ish"
+  signs       | "c/o & $"
+}
+
+type Passages = List<Passage> where 1 <= it.size <= 6
+
+table Gap   | typed: Str {
+  space     | " "
+  dash      | "--"
+  long_dash | "---"
+  leading   | " --"
+  trailing  | "-- "
+}
+
+// All that the clerk says to a visitor who bargains over `message`, and sends it.
+fn hear_bargain(message: Str) -> List<Text> {
+  var visit = Visit.new(book.merchants, 100)
+  ["to Mum", "say {message}", "bargain", "yes", "send"].map(line => type_line(edit visit, line))
+}
+
+fn expect_same_treatment(plain: Str, marked: Str) {
+  expect hear_bargain(marked) == hear_bargain(plain)
+  for keyword in ["to", "no", "book"] {
+    expect command.parse("{keyword} {marked}") == command.parse("{keyword} {plain}")
+  }
+}
+
+test "a dash in place of a space changes nothing" (message: Passages, gaps: [Gap; 7]) {
+  plain = message.map(passage => passage.typed).join(" ")
+  var marked = ""
+  for at, word in plain.words().list() {
+    if at > 0 { marked.add(gaps[at % gaps.size].typed) }
+    marked.add(word)
+  }
+
+  expect_same_treatment(plain, marked)
+}
