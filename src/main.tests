@@ -151,6 +151,24 @@ test "a dash doesn't hide a phrase" with scenarios {
   })
 }
 
+test "a hyphen at the end of a word doesn't hide a phrase" with scenarios {
+  with_server(() => {
+    write_to_mum(
+      "ann",
+      "arrived safely- send money -at once",
+      "ARRIVED SAFELY SEND MONEY AT ONCE",
+      15,
+    )
+    expect_offer(ask("ann", "BARGAIN"), "ABACUS BARLEY", 7)
+  })
+}
+
+test "a number keeps the marks at its ends, but not a dash" with scenarios {
+  with_server(() => {
+    write_to_mum("ann", "Send 10/- it's -5--6' of snow", "SEND 10/- IT'S -5 6' OF SNOW", 17)
+  })
+}
+
 test "a visitor who's unsure keeps the offer and their strikes" with scenarios {
   with_server(() => {
     arrive("ann")

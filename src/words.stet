@@ -18,17 +18,26 @@ pub fn parse(text: Str) -> List<Text> fails Unsendable {
 
   var spaced = ""
   for at, byte in text.bytes {
-    is_gap = punctuation.has(byte) and not is_part_of_number(text, at)
+    is_gap =
+      is_part_of_dash(text, at) or (punctuation.has(byte) and not is_part_of_number(text, at))
     spaced.push(if is_gap { ' ' } else { byte })
   }
 
-  spaced.upper_ascii().words().filter(word => not is_only_punctuation(word)).map(word => copy word)
+  spaced.upper_ascii()
+    .words()
+    .filter(word => not is_only_punctuation(word))
+    .map(word => copy without_loose_marks(word))
 }
 
 fn can_be_typed(character: Char) -> Bool {
   if Int(character) > 127 { return false }
   byte = u8(Int(character))
   byte.is_letter() or byte.is_digit() or byte.is_space() or signs.has(byte) or punctuation.has(byte)
+}
+
+// Two or more hyphens together are a dash, even beside a figure.
+fn is_part_of_dash(text: [u8], at: Size) -> Bool {
+  text[at] == '-' and (text.get(at - 1) is some('-') or text.get(at + 1) is some('-'))
 }
 
 // Whether the mark at `at` is like those in 3.50, 1,000, 10:30 and .5.
@@ -48,5 +57,10 @@ fn could_end_sentence(text: [u8]) -> Bool {
   last.is_letter() or last.is_digit() or last is '.' | '!' | '?' | ')' | '%'
 }
 
-// Dashes and single inverted commas can be part of a word, but they don't make one.
+// A word with a figure keeps the marks at its ends, since they matter in -5 and 10/-.
+fn without_loose_marks(word: Str) -> Str {
+  if word.bytes.any(byte => byte.is_digit()) { word } else { word.trim_chars("-") }
+}
+
+// Hyphens and single inverted commas can be part of a word, but they don't make one.
 fn is_only_punctuation(word: Str) -> Bool { word.bytes.all(byte => byte is '-' | '\'') }

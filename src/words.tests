@@ -12,6 +12,12 @@ test "a number keeps its meaning" {
   expect parse("No.5 wait...5") == ["NO", "5", "WAIT", "5"]
 }
 
+test "a dash separates words wherever it stands, and a single hyphen doesn't" {
+  expect parse("--well---to-do--") == ["WELL", "TO-DO"]
+  expect parse("-5--6' 10/--- low---5") == ["-5", "6'", "10/", "LOW", "5"]
+  expect parse("dose--.5 1--.5") == ["DOSE", ".5", "1", ".5"]
+}
+
 test "a point that begins a number is kept after any mark that can't end a sentence" {
   expect parse(`".5" '.5' "'.5'"`) == [".5", "'.5'", "'.5'"]
   expect parse("dose:.5 1,.5;.25") == ["DOSE", ".5", "1", ".5", ".25"]
@@ -71,6 +77,7 @@ table Setting | before: Str | after: Str {
   semicolon   | ""          | ";"
   exclaimed   | ""          | "?! "
   dashed      | "- "        | " -- "
+  broken_off  | ""          | "-- "
   quoted      | "\""        | "\" "
   bracketed   | "("         | "),"
 }
@@ -108,7 +115,11 @@ test "each character joins two words, separates them, or has the line refused" {
 }
 
 // The rules in NOTES.md, a key at a time. It shares nothing with `parse`.
-fn model_words(line: Str) -> List<Text> {
+fn model_words(typed: Str) -> List<Text> {
+  var line = copy typed
+  while line.contains("---") { line = line.replace("---", "--") }
+  line = line.replace("--", " ")
+
   var words: List<Text> = [""], is_in_sentence = false, is_after_figure = false
   for at, key in line.bytes {
     is_before_figure = line.get(at + 1) is some('0'..='9')
@@ -129,7 +140,16 @@ fn model_words(line: Str) -> List<Text> {
     }
   }
 
-  words.filter(word => word.replace("-", "").replace("'", "") != "").map(word => word.upper_ascii())
+  words
+    .filter(word => word.replace("-", "").replace("'", "") != "")
+    .map(word => model_trim(word).upper_ascii())
+}
+
+fn model_trim(word: Str) -> Text {
+  if word.bytes.any(key => key is '0'..='9') { return copy word }
+  if word.first_bytes(1) is "-" { return model_trim(word[1..]) }
+  if word.last_bytes(1) is "-" { return model_trim(word[..word.size - 1]) }
+  copy word
 }
 
 fn expect_model_words(line: Str) {
