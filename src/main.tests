@@ -169,6 +169,17 @@ test "a number keeps the marks at its ends, but not a dash" with scenarios {
   })
 }
 
+test "single inverted commas don't hide a phrase" with scenarios {
+  message = each("'Come home.'", "'come home'")
+  with_server(() => {
+    write_to_mum("ann", message, "COME HOME", 7)
+    expect_offer(ask("ann", "BARGAIN"), "FIDDLE", 5)
+    _ = ask("ann", "YES")
+    telegram = ask("ann", "SEND")
+    expect telegram.contains("Reading:  COME HOME\n") and telegram.contains("You have 19d left.")
+  })
+}
+
 test "a visitor who's unsure keeps the offer and their strikes" with scenarios {
   with_server(() => {
     arrive("ann")
