@@ -186,3 +186,21 @@ test "a dash in place of a space changes nothing" (message: Passages, gaps: [Gap
 
   expect_same_treatment(plain, marked)
 }
+
+// A quotation may open before any word and close after any, so it can cover several, or be nested.
+test "single inverted commas around any words change nothing" (
+  message: Passages,
+  marks: [(Gap, Bool, Bool); 7],
+) {
+  plain = message.map(passage => passage.typed).join(" ")
+  var marked = ""
+  for at, word in plain.words().list() {
+    (gap, opens, closes) = marks[at % marks.size]
+    if at > 0 { marked.add(gap.typed) }
+    if opens { marked.add("'") }
+    marked.add(word)
+    if closes { marked.add("'") }
+  }
+
+  expect_same_treatment(plain, marked)
+}
