@@ -18,11 +18,12 @@ None.
 - An allowance belongs to one connection. Anyone who connects again gets another, and nothing is saved.
 - Words are sent in capitals, so "my words" ignores case and the punctuation between words.
 - `. , : ; ! ? " ( )` only separate words, but `3.50`, `1,000`, `10:30` and `.5` stay whole.
-  `' - / & $ %` are part of a word, and the tariff counts them as letters. But hyphens and apostrophes
-  by themselves aren't a word, so they aren't sent or charged for.
+  `' - / & $ %` are part of a word, and the tariff counts them as letters. These rules apply to a
+  message, an address, a strike and a search of the book.
 - Two or more hyphens together are a dash, which separates words wherever it stands, and is never sent
   or charged for. It takes every hyphen that touches it, so `low---5` is `LOW 5`, with no minus.
-- A word with no figure then loses the hyphens at its two ends. A word with a figure keeps them.
+- A word with no figure then loses all the apostrophes and hyphens at its two ends, so those by
+  themselves aren't a word. The ones inside it stay. A word with a figure keeps the marks at its ends.
 - A point just before a figure belongs to the number, as in `".5"` and `dose:.5`. But it's a full stop
   after a letter, `. ! ? ) %` or closing inverted commas, as in `No.5`.
 - A visitor may run words together, with single hyphens or without, even where that beats the book.

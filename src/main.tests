@@ -180,6 +180,56 @@ test "single inverted commas don't hide a phrase" with scenarios {
   })
 }
 
+test "apostrophes and hyphens only stay inside a word" with scenarios {
+  with_server(() => {
+    write_to_mum(
+      "ann",
+      "'Tis the boys' dog, don't worry, mother-in-law",
+      "TIS THE BOYS DOG DON'T WORRY MOTHER-IN-LAW",
+      19,
+    )
+    expect_offer(ask("ann", "BARGAIN"), "TIS THE BOYS DOG FERRET MOTHER-IN-LAW", 17)
+  })
+}
+
+test "an address loses its marks, and single inverted commas don't disguise a code word"
+    with scenarios {
+  with_server(() => {
+    arrive("ann")
+    for line in ["TO Mum", "TO 'Rose Cottage'--Leeds"] { _ = ask("ann", line) }
+    reply = ask("ann", "SAY 'badger'")
+    expect reply.starts_with("  To:       ROSE COTTAGE LEEDS\n  Message:  \"BADGER\"\n")
+    expect reply.contains("comes to 9d,")
+  })
+}
+
+test "a strike in single inverted commas stands through an unsure NO" with scenarios {
+  with_server(() => {
+    arrive("ann")
+    for line in ["TO Mum", "SAY Have arrived safely--send money---at once", "BARGAIN"] {
+      _ = ask("ann", line)
+    }
+
+    expect_offer(ask("ann", "NO 'acorn'"), "HAVE ABACUS BARLEY", 9)
+    for line in ["NO ?", "NO ..."] { expect ask("ann", line).starts_with("I beg your pardon?") }
+    reply = ask("ann", "YES")
+    expect reply.contains("Message:  HAVE ABACUS BARLEY\n") and reply.contains("comes to 9d,")
+  })
+}
+
+test "marks don't hide a phrase from a search of the book" with scenarios {
+  with_server(() => {
+    arrive("ann")
+    for line in ["BOOK come home", "BOOK 'come home'", "BOOK come--home"] {
+      expect ask("ann", line) == """
+        THE MERCHANT'S PHRASE BOOK
+          FIDDLE     COME HOME
+          FLAGON     COME HOME AT ONCE
+        """
+    }
+  })
+}
+
 test "a visitor who's unsure keeps the offer and their strikes" with scenarios {
   with_server(() => {
     arrive("ann")

@@ -3,6 +3,9 @@
 // Besides letters and figures, these can be part of a word.
 const signs = ascii_set("'-/&$%")
 
+// At the end of a word, these may be an inverted comma or a short dash, and would hide a phrase.
+const loose_marks = ascii_set("'-")
+
 // These only separate words, unless they're part of a number.
 const punctuation = ascii_set(".,:;!?\"()")
 
@@ -25,8 +28,8 @@ pub fn parse(text: Str) -> List<Text> fails Unsendable {
 
   spaced.upper_ascii()
     .words()
-    .filter(word => not is_only_punctuation(word))
     .map(word => copy without_loose_marks(word))
+    .filter(word => not word.is_empty())
 }
 
 fn can_be_typed(character: Char) -> Bool {
@@ -57,10 +60,7 @@ fn could_end_sentence(text: [u8]) -> Bool {
   last.is_letter() or last.is_digit() or last is '.' | '!' | '?' | ')' | '%'
 }
 
-// A word with a figure keeps the marks at its ends, since they matter in -5 and 10/-.
+// A word with a figure keeps the marks at its ends, since they matter in -5, 6' and 10/-.
 fn without_loose_marks(word: Str) -> Str {
-  if word.bytes.any(byte => byte.is_digit()) { word } else { word.trim_chars("-") }
+  if word.bytes.any(byte => byte.is_digit()) { word } else { word.trim_chars(loose_marks) }
 }
-
-// Hyphens and single inverted commas can be part of a word, but they don't make one.
-fn is_only_punctuation(word: Str) -> Bool { word.bytes.all(byte => byte is '-' | '\'') }

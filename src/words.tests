@@ -18,6 +18,12 @@ test "a dash separates words wherever it stands, and a single hyphen doesn't" {
   expect parse("dose--.5 1--.5") == ["DOSE", ".5", "1", ".5"]
 }
 
+test "a word loses the apostrophes and hyphens at its ends, unless it has a figure" {
+  expect parse("'tis boys' 'at 5'") == ["TIS", "BOYS", "AT", "5'"]
+  expect parse("'-'rock-'n'-roll'-' '&' 'c/-'") == ["ROCK-'N'-ROLL", "&", "C/"]
+  expect parse("'90s '-5' 'a1b'") == ["'90S", "'-5'", "'A1B'"]
+}
+
 test "a point that begins a number is kept after any mark that can't end a sentence" {
   expect parse(`".5" '.5' "'.5'"`) == [".5", "'.5'", "'.5'"]
   expect parse("dose:.5 1,.5;.25") == ["DOSE", ".5", "1", ".5", ".25"]
@@ -27,7 +33,7 @@ test "a point that begins a number is kept after any mark that can't end a sente
 test "a full stop doesn't become the point of the number after it" {
   expect parse(`"stop".5 (stop).5 "5".5`) == ["STOP", "5", "STOP", "5", "5", "5"]
   expect parse("the boys'.5 at 50%.5 what?.5")
-    == ["THE", "BOYS'", "5", "AT", "50%", "5", "WHAT", "5"]
+    == ["THE", "BOYS", "5", "AT", "50%", "5", "WHAT", "5"]
 }
 
 test "a character that can't be sent is refused, and not dropped" {
@@ -54,12 +60,14 @@ fn letters_and_figures(text: Str) -> List<u8> {
 table Sample | typed: Str | sent: Str {
   letter     | "a"        | "A"
   name       | "McCoy"    | "MCCOY"
-  possessive | "boys'"    | "BOYS'"
+  possessive | "boys'"    | "BOYS"
+  contracted | "don't"    | "DON'T"
   hyphened   | "to-day"   | "TO-DAY"
   care_of    | "c/o"      | "C/O"
   ampersand  | "&"        | "&"
   figure     | "7"        | "7"
   negative   | "-5"       | "-5"
+  feet       | "6'"       | "6'"
   percentage | "2.5%"     | "2.5%"
   fraction   | ".5"       | ".5"
   cents      | "$.05"     | "$.05"
@@ -147,8 +155,8 @@ fn model_words(typed: Str) -> List<Text> {
 
 fn model_trim(word: Str) -> Text {
   if word.bytes.any(key => key is '0'..='9') { return copy word }
-  if word.first_bytes(1) is "-" { return model_trim(word[1..]) }
-  if word.last_bytes(1) is "-" { return model_trim(word[..word.size - 1]) }
+  if word.first_bytes(1) is "-" | "'" { return model_trim(word[1..]) }
+  if word.last_bytes(1) is "-" | "'" { return model_trim(word[..word.size - 1]) }
   copy word
 }
 
@@ -167,6 +175,7 @@ fn try_endings(start: Str, keys: Str, more: Size) {
 test "every short line is split as the notes say" {
   try_endings("", "a5 '-/&$%.,:;!?\"()", 3)
   try_endings("", "a5 -.,\"", 5)
+  try_endings("", "a5'-.", 6)
 }
 
 test "longer lines are split as the notes say" (keys: List<u8>) {
