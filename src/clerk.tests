@@ -165,7 +165,7 @@ table Gap   | typed: Str {
 
 // All that the clerk says to a visitor who bargains over `message`, and sends it.
 fn hear_bargain(message: Str) -> List<Text> {
-  var visit = Visit.new(book.merchants, 100)
+  var visit = Visit.new(book.merchants, 1_000_000)
   ["to Mum", "say {message}", "bargain", "yes", "send"].map(line => type_line(edit visit, line))
 }
 
@@ -204,3 +204,20 @@ test "single inverted commas around any words change nothing" (
 
   expect_same_treatment(plain, marked)
 }
+
+test "every letter and figure that's typed is in the printed reading" (
+  message: List<(List<u8>, Piece)>,
+) {
+  keyboard = "aZ09 ''--/&$%.,:;!?\"()"
+  var typed = "x"
+  for (keys, piece) in message {
+    for key in keys { typed.push(keyboard[Int(key) % keyboard.size]) }
+    typed.add(piece.typed)
+  }
+
+  telegram = hear_bargain(typed)[4]
+  reading = between(telegram, "Reading:", "\n--") else panic("no reading in {telegram}")
+  expect without_marks(reading) == without_marks(typed.upper_ascii())
+}
+
+fn without_marks(text: Str) -> List<u8> { text.bytes.filter(byte => byte is 'A'..='Z' | '0'..='9') }

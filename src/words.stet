@@ -1,4 +1,5 @@
 // Turns what a visitor types into the words that the wire can carry.
+part proofs/words
 
 // Besides letters and figures, these can be part of a word.
 const signs = ascii_set("'-/&$%")
@@ -13,23 +14,48 @@ const punctuation = ascii_set(".,:;!?\"()")
 // what the visitor meant.
 pub data Unsendable { character: Char }
 
+// The letters and figures of `text` in order, whatever their case.
+spec fn spelling(text: [u8]) -> [u8] {
+  text.flat_map(byte => if byte.is_letter() or byte.is_digit() { [byte.upper_ascii()] } else { [] })
+}
+
 // Returns the words of `text` in capitals, without the punctuation between them.
 pub fn parse(text: Str) -> List<Text> fails Unsendable {
+  // Whichever marks go, no letter or figure is lost, added or moved.
+  claim if succeeds { result.flat_map(word => spelling(word)) == spelling(text) }
+
   for character in text.chars {
     if not can_be_typed(character) { fail Unsendable { character } }
   }
 
   var spaced = ""
   for at, byte in text.bytes {
+    invariant spelling(spaced) == spelling(text.bytes[..at])
+
     is_gap =
       is_part_of_dash(text, at) or (punctuation.has(byte) and not is_part_of_number(text, at))
     spaced.push(if is_gap { ' ' } else { byte })
   }
 
-  spaced.upper_ascii()
-    .words()
-    .map(word => copy without_loose_marks(word))
-    .filter(word => not word.is_empty())
+  capitals = spaced.upper_ascii()
+  proof case_is_ignored(spaced, capitals)
+  proof splitting_keeps_letters(capitals)
+  trimmed = capitals.words().map(word => copy without_loose_marks(word))
+  prove spelling(capitals) == spelling(text)
+  prove trimmed.size == capitals.bytes.word_list().size
+  prove every at in 0..trimmed.size {
+    spelling(trimmed[at]) == spelling(capitals.bytes.word_list()[at])
+  }
+
+  proof flat_map_same(
+    trimmed,
+    word => spelling(word),
+    capitals.bytes.word_list(),
+    word => spelling(word),
+  )
+  prove trimmed.flat_map(word => spelling(word)) == spelling(text)
+  proof filter_flat_map(trimmed, word => not word.is_empty(), word => spelling(word))
+  trimmed.filter(word => not word.is_empty())
 }
 
 fn can_be_typed(character: Char) -> Bool {
@@ -62,5 +88,8 @@ fn could_end_sentence(text: [u8]) -> Bool {
 
 // A word with a figure keeps the marks at its ends, since they matter in -5, 6' and 10/-.
 fn without_loose_marks(word: Str) -> Str {
+  claim spelling(result) == spelling(word)
+
+  proof trimming_keeps_letters(word)
   if word.bytes.any(byte => byte.is_digit()) { word } else { word.trim_chars(loose_marks) }
 }
