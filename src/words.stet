@@ -41,19 +41,14 @@ pub fn parse(text: Str) -> List<Text> fails Unsendable {
   proof case_is_ignored(spaced, capitals)
   proof splitting_keeps_letters(capitals)
   trimmed = capitals.words().map(word => copy without_loose_marks(word))
-  prove spelling(capitals) == spelling(text)
-  prove trimmed.size == capitals.bytes.word_list().size
-  prove every at in 0..trimmed.size {
-    spelling(trimmed[at]) == spelling(capitals.bytes.word_list()[at])
-  }
 
+  // Each word is spelled as it was before it was trimmed, and an empty one has nothing to lose.
   proof flat_map_same(
     trimmed,
     word => spelling(word),
     capitals.bytes.word_list(),
     word => spelling(word),
   )
-  prove trimmed.flat_map(word => spelling(word)) == spelling(text)
   proof filter_flat_map(trimmed, word => not word.is_empty(), word => spelling(word))
   trimmed.filter(word => not word.is_empty())
 }

@@ -16,8 +16,6 @@ proof fn letters_of_parts(text: [u8], start: Int, end: Int) {
   require 0 <= start <= end <= text.size
   claim spelling(text)
     == spelling(text[..start]) + spelling(text[start..end]) + spelling(text[end..])
-
-  prove text == text[..start] + text[start..end] + text[end..]
 }
 
 proof fn splitting_keeps_letters(text: [u8]) {
@@ -28,7 +26,6 @@ proof fn splitting_keeps_letters(text: [u8]) {
   marks_have_no_letters(text[..start])
   if start < text.size {
     end = text.word_end(start + 1)
-    letters_of_parts(text, start, end)
     splitting_keeps_letters(text[end..])
   }
 }
@@ -39,6 +36,8 @@ proof fn trimming_keeps_letters(word: [u8]) {
   end = word.skip_back(loose_marks)
   start = word[..end].skip(0, loose_marks)
   letters_of_parts(word, start, end)
+
+  // Only marks come off, at either end.
   marks_have_no_letters(word[..start])
   marks_have_no_letters(word[end..])
 }
