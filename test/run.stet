@@ -46,6 +46,14 @@ fn main() {
   all_ask(visitors, "BARGAIN", "259d in place of 771d")
   all_ask(visitors, "NO BEACON", "387d in place of 771d")
 
+  // These are 2,000 bytes too, and full of dashes and inverted commas.
+  all_ask(visitors, "SAY {"'at once'--".repeat(181)}'now'", "comes to 729d")
+  all_ask(visitors, "TO {"a--".repeat(665)}a'", "comes to 1394d")
+  all_ask(visitors, "BARGAIN", "1032d in place of 1394d")
+  all_ask(visitors, "NO {"'-".repeat(998)}?", "I beg your pardon?")
+  all_ask(visitors, "BOOK {"'".repeat(995)}money{"-".repeat(995)}", "BELFRY")
+  all_ask(visitors, "NO {"'dahlia'--".repeat(199)}dahlia-", "can save you nothing more")
+
   // On Windows, :term is a kill.
   stopped = exec.stop(server, :term, 10s)
   if stopped is not :exited(0) and Process.system() is not :windows {
