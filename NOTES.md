@@ -1,18 +1,26 @@
 # Notes
 
 ## Open questions about the spec
-None.
+1. Should TRIM refuse a message of more than 100 words even when its cheapest wording fits the purse?
+   The ticket says both that it's refused and that TRIM then does what BARGAIN does. For now it's
+   refused, and BARGAIN still works. It takes an allowance well above 24d for this to matter.
 
 ## What must always hold
 1. The clerk's suggestion is the cheapest wording that the book allows, even where phrases overlap.
-2. Expanding my telegram gives back my words, in order.
+   For a trim, it's the cheapest wording of the words that stay.
+2. Expanding my telegram gives back my words, in order, except those that rule 9 lets go.
 3. The items on my bill add up to the price that I was last quoted, and that's what I pay.
 4. Nothing is sent that I can't pay for, and nothing that I can pay for is refused over money.
-5. No code word is sent unless I approved it, and one that I approved stays until I SAY or BARGAIN again.
+5. No code word is sent unless I approved it, and one that I approved stays until I SAY or BARGAIN again,
+   or until a TRIM that isn't refused.
 6. I only pay when a telegram is sent, and never twice for one telegram.
 7. In a message with no figure, putting single inverted commas around some words, or a dash in place of
    a space, changes neither the clerk's offer nor the price.
-8. Every letter and figure that I type comes back in the reading, in order.
+8. Every letter and figure that I type comes back in the reading, in order, except in the words that
+   rule 9 lets go.
+9. Only small words that I approved losing are left out. The reading is all my other words, in order.
+10. A trim fits my purse when it's chosen, and none that fits and respects my strikes leaves out fewer
+    words. I'm only told that none fits when that's true.
 
 ## Other rules
 - An allowance belongs to one connection. Anyone who connects again gets another, and nothing is saved.
@@ -36,15 +44,30 @@ None.
 - The address is never put into code or expanded.
 - A substitution that saves nothing isn't offered. Among equally cheap wordings the choice is fixed,
   but arbitrary.
-- NO may name several code words. If any of them isn't code in the offer, none is struck out.
+- NO may name several words. If any of them is neither code in the offer nor left out by it, none is
+  struck out.
 - A declined code word is out for the whole message, and the next offer is the cheapest without it.
 - Only NO by itself turns the whole offer down. With marks and no word, as in `NO ?` or `NO ...`, it
   isn't understood.
 - While an offer is open, SEND is refused. TO keeps the offer at a new price, and SAY ends it.
-- BARGAIN starts again from the visitor's own words, and forgets what they approved or declined.
+- BARGAIN and TRIM start again from the whole message as it was written, and forget what the visitor
+  approved or declined. BARGAIN never leaves a word out.
+- TRIM never touches the address, and leaves at least one word of the message. Each occurrence of a
+  small word goes or stays separately, and a phrase may match across one that goes.
+- TRIM asks for a missing address before it counts the message's words. The limit of 100 is on words as
+  they're written, however many each is charged as.
+- The lowest price in a refusal is for the whole telegram, and may be that of leaving nothing out.
+- A strike from a trim gets the best trim under all the strikes so far, at the current address. If none
+  fits, it's refused, and the offer and the earlier strikes stand.
+- If the whole message fits after such a strike, as it may after a shorter address, the clerk answers as
+  in bargaining. A strike from an offer that leaves nothing out never trims.
+- TO and QUOTE keep a trim, whether it's open or approved, even if it no longer fits or isn't needed.
+- An approved trim stays until SAY, BARGAIN, a TRIM that isn't refused, or sending. Until then, quotes
+  and the telegram have a `Left out:` line, and neither a quote nor a stray YES or NO suggests BARGAIN.
 - SEND and YES with words after them are refused, so that typing "send money" costs nothing.
 - A visitor who's short is told to shorten the address if even one word couldn't be sent there, and to
-  leave if they can't afford any telegram. Otherwise they're told to bargain, or to use fewer words.
+  leave if they can't afford any telegram. Otherwise they're told to bargain. Where that's been tried
+  or a trim stands, they're told to TRIM, or to use fewer words if TRIM would be refused.
 - A visitor may send several telegrams from one allowance. Sending one clears the whole form.
 - `?` means HELP, and QUIT means BYE.
 - If a connection's first line looks like a browser's, even as `SAY see HTTP/1.1` does, it's closed.
