@@ -3,6 +3,7 @@ import ./book { Book }
 import ./command { Mistake }
 import ./paper
 import ./tariff { Quote }
+import ./trim
 import ./visit { Blank, Offer, Refusal, Reply, Visit }
 import ./wire
 
@@ -55,7 +56,8 @@ pub fn announce(reply: Reply, visit: Visit) -> Text {
     :wanted(blank) => ask_for(blank)
     :quote(quote) =>
       give_quote(quote, visit, can_bargain: not visit.wording.any(word => visit.book.is_code(word)))
-    :offer(offer) => make_offer(offer, visit)
+    :offer(offer) if offer.left_out.is_empty() => make_offer(offer, visit)
+    :offer(offer) => offer_trim(offer, visit)
     :no_saving(quote) =>
       "The book can save you nothing more.\n{give_quote(quote, visit, can_bargain: false)}"
     :refused(refusal) => refuse(refusal, visit)
@@ -88,7 +90,7 @@ fn give_quote(quote: Quote, visit: Visit, can_bargain: Bool) -> Text {
 
   """
     {paper.field("To", visit.address.join(" "))}
-    {paper.field("Message", wire.print(visit.wording))}{note}
+    {paper.field("Message", wire.print(visit.wording))}{paper.left_out_line(visit.left_out)}{note}
     I count {quote.address_words.with_noun("word", "words")} in the address and {quote.message_words} in the message.
     With handling, that comes to {quote.pence}d, and you have {visit.purse}d.
     {advise(quote, visit.purse, can_bargain)}
@@ -115,17 +117,38 @@ fn advise(quote: Quote, purse: Size, can_bargain: Bool) -> Text {
 }
 
 fn make_offer(offer: Offer, visit: Visit) -> Text {
-  codes =
-    Set.of(offer.wording.filter(word => visit.book.is_code(word)).map(word => word.text)).keys()
-  example = codes.first() else panic("an offer has a code word")
+  codes = code_words(offer, visit.book)
+  example = codes.first() else panic("an offer that leaves nothing out has a code word")
   """
     Let me see what the merchant's book has for us...
     {codes.map(code => book_entry(visit.book, code)).join("\n")}
 
     {paper.field("Message", wire.print(offer.wording))}
-    That would be {offer.price}d in place of {offer.plain_price}d, and you have {visit.purse}d.
-    Type YES to approve, or NO to keep your own words.
+    {ask_approval(offer, visit.purse)}
     To strike out just one code word, name it: NO {example}
+    """
+}
+
+fn offer_trim(offer: Offer, visit: Visit) -> Text {
+  entries = code_words(offer, visit.book).map(code => "\n" + book_entry(visit.book, code))
+  """
+    Let me see which small words we can spare...
+    {paper.field("Left out", offer.left_out.join(" "))}{entries.join("")}
+
+    {paper.field("Message", wire.print(offer.wording))}
+    {paper.field("Reading", visit.book.expand(offer.wording).join(" "))}
+    {ask_approval(offer, visit.purse)}
+    """
+}
+
+fn code_words(offer: Offer, book: Book) -> List<Text> {
+  Set.of(offer.wording.filter(word => book.is_code(word)).map(word => word.text)).keys()
+}
+
+fn ask_approval(offer: Offer, purse: Size) -> Text {
+  """
+    That would be {offer.price}d in place of {offer.plain_price}d, and you have {purse}d.
+    Type YES to approve, or NO to keep your own words.
     """
 }
 
@@ -136,6 +159,9 @@ fn refuse(refusal: Refusal, visit: Visit) -> Text {
     :offer_is_open => "First tell me if you approve my suggestion: YES or NO?"
     :no_offer => "I have no suggestion waiting. Type BARGAIN if you'd like one."
     :not_offered(code) => "{code} isn't one of the code words that I suggested."
+    :no_trim_fits(price) =>
+      "No trim fits, I'm afraid. The lowest price is {price}d, and you have {visit.purse}d."
+    :too_long_to_trim => "I can't trim a message of more than {trim.max_words} words."
   }
 }
 

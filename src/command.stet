@@ -24,6 +24,7 @@ pub fn parse(line: Str) -> Command fails Mistake {
     "SAY" => :request(:message(parse_some_words(rest, :no_message)))
     "QUOTE" if rest.is_empty() => :request(:quote)
     "BARGAIN" if rest.is_empty() => :request(:bargain)
+    "TRIM" if rest.is_empty() => :request(:trim)
     "YES" if rest.is_empty() => :request(:approve)
     "NO" if rest.is_empty() => :request(:reject)
     // Someone who types "no ?" is unsure, and mustn't lose the offer or their strikes.
@@ -53,6 +54,8 @@ expect parse(each("no", " No \t")) == :request(:reject)
 expect parse(each("no!", "no ?", "no ...", "no -", "no -- ''", `no ("")`)) fails :unknown_command
 expect parse("no badger, amber") == :request(:decline(["BADGER", "AMBER"]))
 expect parse("yes badger") fails :unknown_command
+expect parse(" Trim ") == :request(:trim)
+expect parse("trim it") fails :unknown_command
 expect parse("to") fails :no_address
 expect parse("say ...") fails :no_message
 expect parse("send money") fails :unknown_command

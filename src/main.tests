@@ -242,6 +242,151 @@ test "a visitor who's unsure keeps the offer and their strikes" with scenarios {
   })
 }
 
+// Fills in a new visitor's form, and returns the quote.
+fn write_to_aunt(visitor: Str, message: Str) -> Text {
+  arrive(visitor)
+  _ = ask(visitor, "TO Aunt May, Leeds")
+  ask(visitor, "SAY {message}")
+}
+
+fn with_allowance(pence: Int, scenario: fn()) {
+  scenarios.run(main, settings: ["--listen", "127.0.0.1:8090", "--allowance", "{pence}"], scenario)
+}
+
+fn expect_trim(reply: Str, left_out: Str, wording: Str, pence: Int) {
+  expect model.field(reply, "Left out") == left_out and model.field(reply, "Message") == wording
+  expect reply.contains("That would be {pence}d ")
+}
+
+fn expect_no_trim(reply: Str, lowest: Int) {
+  expect reply.starts_with("No trim fits, I'm afraid. The lowest price is {lowest}d,")
+}
+
+const dear_dad: Str = "Dear Dad, the museum is great and I have sent a real telegram"
+
+test "a trim brings a telegram within the allowance when the book can't" with scenarios {
+  with_server(() => {
+    expect write_to_aunt("ann", dear_dad).contains("comes to 31d,")
+    _ = ask("ann", "BARGAIN")
+    expect ask("ann", "YES").contains("comes to 29d,")
+    expect ask("ann", "TRIM") == """
+      Let me see which small words we can spare...
+        Left out: THE IS AND
+        JASMINE    I HAVE
+
+        Message:  DEAR DAD MUSEUM GREAT JASMINE SENT A REAL TELEGRAM
+        Reading:  DEAR DAD MUSEUM GREAT I HAVE SENT A REAL TELEGRAM
+      That would be 23d in place of 31d, and you have 24d.
+      Type YES to approve, or NO to keep your own words.
+      """
+    expect ask("ann", "SEND").starts_with("First tell me")
+    expect ask("ann", "YES") == """
+        To:       AUNT MAY LEEDS
+        Message:  DEAR DAD MUSEUM GREAT JASMINE SENT A REAL TELEGRAM
+        Left out: THE IS AND
+      I count 3 words in the address and 9 in the message.
+      With handling, that comes to 23d, and you have 24d.
+      Type SEND to send it.
+      """
+
+    telegram = ask("ann", "SEND")
+    expect telegram.contains(
+      "  Reading:  DEAR DAD MUSEUM GREAT I HAVE SENT A REAL TELEGRAM\n  Left out: THE IS AND\n--"
+    )
+    expect telegram.count("\n  Message   ") == 9 and telegram.contains("You have 1d left.")
+  })
+}
+
+test "a new address keeps the same trim, and NO keeps the whole message" with scenarios {
+  with_server(() => {
+    _ = write_to_aunt("ann", "The hotel is full so send the money at once for a new room")
+    offer = ask("ann", "TRIM")
+    expect_trim(offer, "THE THE", "HOTEL IS FULL SO BARLEY FOR A NEW ROOM", 23)
+    expect offer.contains("in place of 33d") and ask("ann", "QUOTE") == offer
+    expect_trim(ask("ann", "TO Mum"), "THE THE", "HOTEL IS FULL SO BARLEY FOR A NEW ROOM", 21)
+    quote = ask("ann", "NO")
+    expect quote.contains("  THE HOTEL IS FULL SO SEND THE MONEY AT ONCE FOR A NEW ROOM\nI count")
+    expect quote.contains("comes to 31d,")
+  })
+}
+
+const school_trip: Str = "We're on a school trip and the old machines are amazing"
+
+test "a trim needs no code word, and BARGAIN puts its words back" with scenarios {
+  with_server(() => {
+    _ = write_to_aunt("ann", school_trip)
+    offer = ask("ann", "TRIM")
+    expect_trim(offer, "WE'RE A", "ON SCHOOL TRIP AND THE OLD MACHINES ARE AMAZING", 23)
+    expect offer.contains("WE'RE A\n\n  Message:")
+    _ = ask("ann", "YES")
+    quote = ask("ann", "BARGAIN")
+    expect quote.contains("  WE'RE ON A SCHOOL TRIP AND THE OLD MACHINES ARE AMAZING\nI count")
+    expect quote.contains("comes to 27d,")
+  })
+}
+
+test "a TRIM that's refused leaves the offer open" with scenarios {
+  with_server(() => {
+    _ = write_to_aunt("ann", "Good luck with your exam tomorrow, we are all thinking of you")
+    expect ask("ann", "BARGAIN").contains("That would be 27d ")
+    expect_no_trim(ask("ann", "TRIM"), 25)
+    quote = ask("ann", "YES")
+    expect quote.contains("comes to 27d,") and quote.ends_with("SAY it in fewer words.")
+  })
+}
+
+test "TRIM only bargains if that's enough, and goes by what's left in the purse" with scenarios {
+  with_server(() => {
+    _ = write_to_aunt("ann", "Have arrived safely. Please send more money at once, love to all")
+    offer = ask("ann", "TRIM")
+    expect_offer(offer, "ACORN BALLAD BEACON FLINT", 13)
+    expect offer == ask("ann", "BARGAIN") and not offer.contains("Left out")
+    _ = ask("ann", "YES")
+    telegram = ask("ann", "SEND")
+    expect telegram.contains("You have 11d left.") and not telegram.contains("Left out")
+    for line in ["TO Mum", "SAY The ship has sailed, I am so very sorry"] { _ = ask("ann", line) }
+    expect_trim(ask("ann", "TRIM"), "SO", "CANDLE JACKDAW VERY SORRY", 11)
+  })
+}
+
+test "a phrase matches across a word that's left out" with scenarios {
+  with_allowance(7, () => {
+    write_to_mum("ann", "Send the money at once", "SEND THE MONEY AT ONCE", 13)
+    expect_trim(ask("ann", "TRIM"), "THE", "BARLEY", 5)
+  })
+}
+
+test "a trim leaves one word, even if all of them are small" with scenarios {
+  allowance = each(4, 5)
+  with_allowance(allowance, () => {
+    write_to_mum("ann", "It is so", "IT IS SO", 9)
+    reply = ask("ann", "TRIM")
+    if allowance == 5 { expect_trim(reply, "IT IS", "SO", 5) } else { expect_no_trim(reply, 5) }
+  })
+}
+
+test "a message of 100 words can be trimmed, and one of 101 can't" with scenarios {
+  with_server(() => {
+    _ = write_to_aunt("ann", "the ".repeat(100))
+    offer = ask("ann", "TRIM")
+    expect_trim(offer, "THE ".repeat(91).trim(), "THE ".repeat(9).trim(), 23)
+    expect ask("ann", "TRIM it").starts_with("I beg your pardon?")
+    quote = ask("ann", "SAY {"the ".repeat(101)}")
+    expect ask("ann", "TRIM") == "I can't trim a message of more than 100 words."
+    expect ask("ann", "QUOTE") == quote
+  })
+}
+
+test "TRIM asks for what's missing from the form" with scenarios {
+  with_server(() => {
+    for visitor in ["ann", "bo"] { arrive(visitor) }
+    _ = ask("ann", "SAY {"the ".repeat(101)}")
+    expect ask("ann", "TRIM").starts_with("Who is it for?")
+    _ = ask("bo", "TO Mum")
+    expect ask("bo", "TRIM").starts_with("What's the message?")
+  })
+}
+
 test "visitors who type at once each have their own form and purse" with scenarios {
   with_server(() => {
     replies = simulate(only: [], () => tasks.map_index(3, i => {

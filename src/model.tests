@@ -13,6 +13,12 @@ fn split(text: Str) -> List<Text> { text.words().map(word => copy word) }
 // Takes out the layout, so that it doesn't matter where lines are wrapped.
 pub fn flatten(speech: Str) -> Text { split(speech).join(" ") }
 
+// The words beside a label, including any that are wrapped onto more lines.
+pub fn field(speech: Str, label: Str) -> Text? {
+  rest = try speech.replace("\n" + " ".repeat(12), " ").cut_text("  {label}:").1
+  flatten(rest.cut('\n').0)
+}
+
 fn phrase_for(word: Str) -> List<Text>? {
   copy (try entries.first_where(entry => entry[0] == word))[1..]
 }

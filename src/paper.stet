@@ -16,13 +16,18 @@ pub fn field(label: Str, text: Str) -> Text {
   "  {label}:".pad_end(label_width) + rows.join("\n" + " ".repeat(label_width))
 }
 
+// The words that a trim leaves out, on a new line. If there are none, there's no line.
+pub fn left_out_line(words: [Text]) -> Text {
+  if words.is_empty() { "" } else { "\n" + field("Left out", words.join(" ")) }
+}
+
 pub fn telegram(receipt: Receipt) -> Text {
   """
     {heading("TELEGRAM", '=')}
     {field("To", receipt.address.join(" "))}
     {field("Message", wire.print(receipt.wording))}
     {heading("AS IT IS READ", '-')}
-    {field("Reading", receipt.reading.join(" "))}
+    {field("Reading", receipt.reading.join(" "))}{left_out_line(receipt.left_out)}
     {heading("CHARGES", '-')}
     {receipt.items.map(item => item_line(item)).join("\n")}
     {bill_line("Total", "", "", receipt.total)}

@@ -11,6 +11,8 @@ pub const small_words: List<Text> = [
   "AM", "IS", "ARE", "HAVE", "HAS", "I'M", "WE'RE", "IT'S",
 ]
 
+pub const max_words = 100  // in a message that can be trimmed
+
 // What a visitor has turned down for one message.
 pub data Strikes {
   declined: Set<Text> = Set(),  // code words that mustn't be used

@@ -3,6 +3,7 @@
 import ./book { Book }
 import ./shorten
 import ./tariff { Item, Quote }
+import ./trim { Outcome, Strikes }
 import ./wire { WireWord }
 
 // It's unique, so that nobody can keep a copy with a fuller purse.
@@ -12,6 +13,7 @@ pub unique type Visit {
   pub readonly address: List<Text> = [],
   pub readonly message: List<Text> = [],  // the visitor's own words
   pub readonly wording: List<WireWord> = [],  // what would go down the wire
+  pub readonly left_out: List<Text> = [],  // the small words that they've agreed to lose
   pub readonly quoted: Int? = none,  // the price that the visitor was given, while it stands
   pub readonly offer: Offer? = none,  // the suggestion that is waiting for a yes or a no
 }
@@ -51,6 +53,7 @@ pub type Request =
   | message(List<Text>)
   | quote
   | bargain
+  | trim
   | approve              // the whole offer
   | reject               // the whole offer
   | decline(List<Text>)  // some of its code words
@@ -67,19 +70,27 @@ pub type Reply =
 // The part of the form that has to be filled in next.
 pub type Blank = address | message
 
-pub type Refusal = over_budget(price: Int) | offer_is_open | no_offer | not_offered(code: Text)
+pub type Refusal =
+  | over_budget(price: Int)
+  | offer_is_open
+  | no_offer
+  | not_offered(code: Text)
+  | no_trim_fits(lowest_price: Int)
+  | too_long_to_trim
 
 pub data Offer {
   wording: List<WireWord>,
+  left_out: List<Text>,
   declined: Set<Text>,  // the code words that the visitor has turned down for this message
   price: Int,
-  plain_price: Int,  // what the telegram costs with no substitutions
+  plain_price: Int,  // what the whole message costs with no substitutions
 }
 
 pub data Receipt {
   address: List<Text>,
   wording: List<WireWord>,
   reading: List<Text>,
+  left_out: List<Text>,
   items: List<Item>,
   total: Int,
 }
@@ -156,7 +167,7 @@ pub fn Visit.answer(edit self, request: Request) -> Reply {
   claim match request {
     :address(_) | :quote | :reject => @wording == old @wording
     :send => result is :sent(_) or @wording == old @wording
-    :message(_) | :bargain | :approve | :decline(_) => true
+    :message(_) | :bargain | :trim | :approve | :decline(_) => true
   }
 
   // An open offer outlasts QUOTE and a new address, so YES approves the wording that they saw.
@@ -200,7 +211,7 @@ pub fn Visit.answer(edit self, request: Request) -> Reply {
       @quoted = none
       @address = words
       if offer is some(open) and @blank() is none {
-        @make_offer(open.wording, open.declined)
+        @make_offer(open.wording, open.left_out, open.declined)
       } else {
         @review()
       }
@@ -210,13 +221,16 @@ pub fn Visit.answer(edit self, request: Request) -> Reply {
       @offer = none
       @message = words
       @wording = @book.plain_wording(words)
+      @left_out = []
       @review()
     }
     :quote => @review()
     :bargain => if @blank() is some(blank) { :wanted(blank) } else { @bargain(Set()) }
+    :trim => if @blank() is some(blank) { :wanted(blank) } else { @trim(Strikes {}) }
     :approve => {
       offer = @offer.take() else return :refused(:no_offer)
       @wording = offer.wording
+      @left_out = offer.left_out
       :quote(@give_quote())
     }
     :reject => if @offer.take() is none { :refused(:no_offer) } else { :quote(@give_quote()) }
@@ -228,6 +242,8 @@ pub fn Visit.answer(edit self, request: Request) -> Reply {
 spec fn Visit.has_reason_to_refuse(self, request: Request) -> Bool {
   match request {
     :address(_) | :message(_) | :quote | :bargain => false
+    :trim => @blank() is none
+      and (@message.size > trim.max_words or @best_trim(Strikes {}) is :too_dear(_))
     :approve | :reject => @offer is none
     :decline(codes) => @offer is none or not every code in codes { @is_on_offer(code) }
     :send => @offer is not none or (@quoted is some(pence) and pence > @purse)
@@ -241,6 +257,8 @@ spec fn Visit.is_true_reason(self, request: Request, refusal: Refusal) -> Bool {
     :offer_is_open => request is :send and @offer is not none
     :no_offer => request is :approve | :reject | :decline(_) and @offer is none
     :not_offered(code) => request is :decline(codes) and codes.has(code) and not @is_on_offer(code)
+    :no_trim_fits(price) => request is :trim and price > @purse
+    :too_long_to_trim => request is :trim and @message.size > trim.max_words
   }
 }
 
@@ -283,6 +301,7 @@ fn Visit.bargain(edit self, declined: Set<Text>) -> Reply {
 
   @quoted = none
   @offer = none
+  @left_out = []
   wording = shorten.cheapest(@book, declined, @message)
   if not wording.any(word => @book.is_code(word)) {
     @wording = wording
@@ -290,14 +309,39 @@ fn Visit.bargain(edit self, declined: Set<Text>) -> Reply {
   }
 
   @wording = @book.plain_wording(@message)
-  @make_offer(wording, declined)
+  @make_offer(wording, [], declined)
 }
 
-fn Visit.make_offer(edit self, wording: [WireWord], declined: Set<Text>) -> Reply {
+fn Visit.best_trim(self, strikes: Strikes) -> Outcome {
+  trim.best(@book, strikes, @message, @address, @purse)
+}
+
+// Like bargaining, this puts the whole message back on the form, unless it's refused.
+fn Visit.trim(edit self, strikes: Strikes) -> Reply {
+  if @message.size > trim.max_words { return :refused(:too_long_to_trim) }
+  match @best_trim(strikes) {
+    :too_dear(price) => :refused(:no_trim_fits(price))
+    :fits(found) if found.left_out.is_empty() => @bargain(strikes.declined)
+    :fits(found) => {
+      @quoted = none
+      @offer = none
+      @left_out = []
+      @wording = @book.plain_wording(@message)
+      @make_offer(found.wording, found.left_out, strikes.declined)
+    }
+  }
+}
+
+fn Visit.make_offer(
+  edit self,
+  wording: [WireWord],
+  left_out: [Text],
+  declined: Set<Text>,
+) -> Reply {
   proved require @blank() is none and @quoted is none
-  proved require shorten.is_cheapest(@book, declined, @message, wording)
+  proved require shorten.is_cheapest(@book, declined, @book.reading(wording), wording)
   proved require every code in declined { @book.phrases.has(code) }
-  proved require wording.any(word => @book.is_code(word))
+  proved require left_out.size > 0 or wording.any(word => @book.is_code(word))
   proved require every word in wording { shorten.is_plain_or_saves(@book, word) }
   proved require every word in @wording { not @book.is_code(word) }
 
@@ -306,6 +350,7 @@ fn Visit.make_offer(edit self, wording: [WireWord], declined: Set<Text>) -> Repl
   proof shorten.savings_add_up(@book, @wording)
   offer = Offer {
     wording,
+    left_out,
     declined,
     price: tariff.quote(@address, wording).pence,
     plain_price: tariff.quote(@address, @wording).pence,
@@ -341,6 +386,7 @@ fn Visit.send(edit self) -> Reply {
     address: @address,
     wording: @wording,
     reading: @book.expand(@wording),
+    left_out: @left_out,
     items: tariff.itemize(@address, @wording),
     total: price,
   }
@@ -349,6 +395,7 @@ fn Visit.send(edit self) -> Reply {
   @address = []
   @message = []
   @wording = []
+  @left_out = []
   @quoted = none
   :sent(receipt)
 }
