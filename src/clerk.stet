@@ -138,6 +138,7 @@ fn offer_trim(offer: Offer, visit: Visit) -> Text {
     {paper.field("Message", wire.print(offer.wording))}
     {paper.field("Reading", visit.book.expand(offer.wording).join(" "))}
     {ask_approval(offer, visit.purse)}
+    To keep a small word, or strike out a code word, name it: NO {offer.left_out[0]}
     """
 }
 

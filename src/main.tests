@@ -278,6 +278,7 @@ test "a trim brings a telegram within the allowance when the book can't" with sc
         Reading:  DEAR DAD MUSEUM GREAT I HAVE SENT A REAL TELEGRAM
       That would be 23d in place of 31d, and you have 24d.
       Type YES to approve, or NO to keep your own words.
+      To keep a small word, or strike out a code word, name it: NO THE
       """
     expect ask("ann", "SEND").starts_with("First tell me")
     expect ask("ann", "YES") == """
@@ -294,6 +295,48 @@ test "a trim brings a telegram within the allowance when the book can't" with sc
       "  Reading:  DEAR DAD MUSEUM GREAT I HAVE SENT A REAL TELEGRAM\n  Left out: THE IS AND\n--"
     )
     expect telegram.count("\n  Message   ") == 9 and telegram.contains("You have 1d left.")
+  })
+}
+
+test "strikes from a trim add up, until no trim fits" with scenarios {
+  with_server(() => {
+    _ = write_to_aunt("ann", dear_dad)
+    _ = ask("ann", "TRIM")
+    reply = ask("ann", "NO is")
+    expect_trim(reply, "THE AND A", "DEAR DAD MUSEUM IS GREAT JASMINE SENT REAL TELEGRAM", 23)
+    offer = ask("ann", "NO jasmine the")
+    expect_trim(offer, "AND I HAVE A", "DEAR DAD THE MUSEUM IS GREAT SENT REAL TELEGRAM", 23)
+    expect_no_trim(ask("ann", "NO and"), 25)
+    expect ask("ann", "NO dad") == "DAD isn't one of the code words that I suggested."
+    expect ask("ann", "NO is") == "IS isn't one of the code words that I suggested."
+    expect ask("ann", "QUOTE") == offer
+    quote = ask("ann", "YES")
+    expect quote.contains("Left out: AND I HAVE A\n") and quote.contains("comes to 23d,")
+  })
+}
+
+test "a word that's named stays everywhere, and a strike that's refused is forgotten"
+    with scenarios {
+  with_allowance(11, () => {
+    write_to_mum("ann", "The cat and the dog so", "THE CAT AND THE DOG SO", 15)
+    expect_trim(ask("ann", "TRIM"), "THE AND", "CAT THE DOG SO", 11)
+    expect_no_trim(ask("ann", "NO the and"), 13)
+    expect_trim(ask("ann", "NO the"), "AND SO", "THE CAT THE DOG", 11)
+    expect_trim(ask("ann", "TRIM"), "THE AND", "CAT THE DOG SO", 11)
+  })
+}
+
+test "a strike stops trimming if a shorter address lets the whole message fit" with scenarios {
+  with_allowance(9, () => {
+    _ = write_to_aunt("ann", "The cat, send money")
+    expect_trim(ask("ann", "TRIM"), "THE", "CAT BADGER", 9)
+    expect_trim(ask("ann", "TO Mum"), "THE", "CAT BADGER", 7)
+    expect_offer(ask("ann", "NO the"), "THE CAT BADGER", 9)
+
+    // That offer leaves nothing out, so striking from it doesn't trim, though a trim would fit.
+    quote = ask("ann", "NO badger")
+    expect quote.starts_with("The book can save you nothing more.")
+    expect quote.contains("Message:  THE CAT SEND MONEY\nI count")
   })
 }
 

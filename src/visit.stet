@@ -23,7 +23,7 @@ pub unique type Visit {
   claim if @quoted is not none or @offer is not none { @address.size > 0 and @message.size > 0 }
   claim @quoted is none or @offer is none
   claim if @offer is some(offer) {
-    shorten.is_cheapest(@book, offer.declined, @message, offer.wording)
+    shorten.is_cheapest(@book, offer.strikes.declined, @message, offer.wording)
       and offer.price == tariff.telegram_price(@address, offer.wording)
       and offer.plain_price == tariff.telegram_price(@address, @wording)
       and every word in @wording { not @book.is_code(word) }
@@ -36,9 +36,9 @@ pub unique type Visit {
       and every word in offer.wording { shorten.is_plain_or_saves(@book, word) }
   }
   // However long a visitor bargains, there's no more to remember than the book has code words.
-  claim if @offer is some(offer) { offer.declined.size <= @book.phrases.size }
+  claim if @offer is some(offer) { offer.strikes.declined.size <= @book.phrases.size }
   claim if @offer is some(offer) {
-    every code in offer.declined { @book.phrases.has(code) }
+    every code in offer.strikes.declined { @book.phrases.has(code) }
   }
 
 pub fn Visit.new(book: Book, allowance: Size) -> Visit {
@@ -56,7 +56,7 @@ pub type Request =
   | trim
   | approve              // the whole offer
   | reject               // the whole offer
-  | decline(List<Text>)  // some of its code words
+  | decline(List<Text>)  // some of its code words, or of the words that it leaves out
   | send
 
 pub type Reply =
@@ -81,7 +81,7 @@ pub type Refusal =
 pub data Offer {
   wording: List<WireWord>,
   left_out: List<Text>,
-  declined: Set<Text>,  // the code words that the visitor has turned down for this message
+  strikes: Strikes,
   price: Int,
   plain_price: Int,  // what the whole message costs with no substitutions
 }
@@ -193,11 +193,11 @@ pub fn Visit.answer(edit self, request: Request) -> Reply {
   }
 
   claim if request is :decline(codes) and old @offer is some(offer) and result is not :refused(_) {
-    @has_cheapest(result, offer.declined.union(Set.of(codes)))
+    @has_cheapest(result, offer.strikes.declined.union(Set.of(codes)))
   }
 
   claim if result is :offer(offer) and request is :address(_) | :quote {
-    old @offer is some(before) and offer.declined == before.declined
+    old @offer is some(before) and offer.strikes == before.strikes
   }
 
   // Taking the clerk's advice always costs less than ignoring it.
@@ -211,7 +211,7 @@ pub fn Visit.answer(edit self, request: Request) -> Reply {
       @quoted = none
       @address = words
       if offer is some(open) and @blank() is none {
-        @make_offer(open.wording, open.left_out, open.declined)
+        @make_offer(open.wording, open.left_out, open.strikes)
       } else {
         @review()
       }
@@ -269,8 +269,8 @@ spec fn Visit.is_on_offer(self, code: Str) -> Bool {
 
 spec fn Visit.has_cheapest(self, reply: Reply, declined: Set<Text>) -> Bool {
   match reply {
-    :offer(offer) =>
-      offer.declined == declined and shorten.is_cheapest(@book, declined, @message, offer.wording)
+    :offer(offer) => offer.strikes.declined == declined
+      and shorten.is_cheapest(@book, declined, @message, offer.wording)
     :no_saving(_) => shorten.is_cheapest(@book, declined, @message, @wording)
     else => false
   }
@@ -309,7 +309,7 @@ fn Visit.bargain(edit self, declined: Set<Text>) -> Reply {
   }
 
   @wording = @book.plain_wording(@message)
-  @make_offer(wording, [], declined)
+  @make_offer(wording, [], Strikes { declined })
 }
 
 fn Visit.best_trim(self, strikes: Strikes) -> Outcome {
@@ -327,31 +327,26 @@ fn Visit.trim(edit self, strikes: Strikes) -> Reply {
       @offer = none
       @left_out = []
       @wording = @book.plain_wording(@message)
-      @make_offer(found.wording, found.left_out, strikes.declined)
+      @make_offer(found.wording, found.left_out, strikes)
     }
   }
 }
 
-fn Visit.make_offer(
-  edit self,
-  wording: [WireWord],
-  left_out: [Text],
-  declined: Set<Text>,
-) -> Reply {
+fn Visit.make_offer(edit self, wording: [WireWord], left_out: [Text], strikes: Strikes) -> Reply {
   proved require @blank() is none and @quoted is none
-  proved require shorten.is_cheapest(@book, declined, @book.reading(wording), wording)
-  proved require every code in declined { @book.phrases.has(code) }
+  proved require shorten.is_cheapest(@book, strikes.declined, @book.reading(wording), wording)
+  proved require every code in strikes.declined { @book.phrases.has(code) }
   proved require left_out.size > 0 or wording.any(word => @book.is_code(word))
   proved require every word in wording { shorten.is_plain_or_saves(@book, word) }
   proved require every word in @wording { not @book.is_code(word) }
 
-  proof no_more_than_the_book(@book, declined)
+  proof no_more_than_the_book(@book, strikes.declined)
   proof shorten.savings_add_up(@book, wording)
   proof shorten.savings_add_up(@book, @wording)
   offer = Offer {
     wording,
     left_out,
-    declined,
+    strikes,
     price: tariff.quote(@address, wording).pence,
     plain_price: tariff.quote(@address, @wording).pence,
   }
@@ -367,14 +362,19 @@ proof fn no_more_than_the_book(book: Book, codes: Set<Text>) {
   pigeonhole(codes.keys(), code => code, book.phrases.keys())
 }
 
-fn Visit.decline(edit self, codes: [Text]) -> Reply {
+fn Visit.decline(edit self, words: [Text]) -> Reply {
   offer = @offer else return :refused(:no_offer)
-  for code in codes {
-    word = WireWord { text: code }
-    if not (@book.is_code(word) and offer.wording.has(word)) { return :refused(:not_offered(code)) }
+  var strikes = copy offer.strikes
+  for text in words {
+    word = WireWord { text }
+    is_code = @book.is_code(word) and offer.wording.has(word)
+    is_left_out = offer.left_out.has(text)
+    if not (is_code or is_left_out) { return :refused(:not_offered(text)) }
+    if is_code { strikes.declined.add(text) }
+    if is_left_out { strikes.kept.add(text) }
   }
 
-  @bargain(offer.declined.union(Set.of(codes)))
+  if offer.left_out.is_empty() { @bargain(strikes.declined) } else { @trim(strikes) }
 }
 
 fn Visit.send(edit self) -> Reply {

@@ -106,7 +106,7 @@ test "several code words can be struck out at once" {
 test "a code word that's named many times in a strike is remembered once" {
   var visit = with_long_offer()
   expect visit.answer(:decline(List.filled(300, "FLINT"))) is :offer(offer)
-    and offer.declined.size == 1
+    and offer.strikes.declined.size == 1
 }
 
 test "a strike is refused whole if any word in it isn't code in the offer" {
