@@ -21,8 +21,9 @@ pub const help: Str = """
   TO address     say who the telegram is for
   SAY message    write your message, or write it again
   BARGAIN        let me shorten it with the merchant's phrase book
+  TRIM           let me leave out small words too, to fit your purse
   YES or NO      approve my suggestion, or keep your own words
-  NO word        strike out a code word, and I'll try again without it
+  NO word        strike out a code word, or keep a word that I left out
   QUOTE          hear the price again
   SEND           pay, and send the telegram
   BOOK           read the phrase book, or look in it: BOOK money
@@ -54,8 +55,10 @@ pub fn correct(mistake: Mistake) -> Text {
 pub fn announce(reply: Reply, visit: Visit) -> Text {
   match reply {
     :wanted(blank) => ask_for(blank)
-    :quote(quote) =>
-      give_quote(quote, visit, can_bargain: not visit.wording.any(word => visit.book.is_code(word)))
+    :quote(quote) => {
+      has_code = visit.wording.any(word => visit.book.is_code(word))
+      give_quote(quote, visit, can_bargain: not has_code and not has_approved_trim(visit))
+    }
     :offer(offer) if offer.left_out.is_empty() => make_offer(offer, visit)
     :offer(offer) => offer_trim(offer, visit)
     :no_saving(quote) =>
@@ -70,6 +73,9 @@ pub fn announce(reply: Reply, visit: Visit) -> Text {
       """
   }
 }
+
+// The clerk doesn't suggest BARGAIN while this holds, since that would put the words back.
+fn has_approved_trim(visit: Visit) -> Bool { not visit.left_out.is_empty() }
 
 fn what_next(purse: Size) -> Text {
   if purse < tariff.lowest_price { return "That won't buy another, so type BYE to leave." }
@@ -93,11 +99,12 @@ fn give_quote(quote: Quote, visit: Visit, can_bargain: Bool) -> Text {
     {paper.field("Message", wire.print(visit.wording))}{paper.left_out_line(visit.left_out)}{note}
     I count {quote.address_words.with_noun("word", "words")} in the address and {quote.message_words} in the message.
     With handling, that comes to {quote.pence}d, and you have {visit.purse}d.
-    {advise(quote, visit.purse, can_bargain)}
+    {advise(quote, visit, can_bargain)}
     """
 }
 
-fn advise(quote: Quote, purse: Size, can_bargain: Bool) -> Text {
+fn advise(quote: Quote, visit: Visit, can_bargain: Bool) -> Text {
+  purse = visit.purse
   if quote.pence <= purse {
     if not can_bargain { return "Type SEND to send it." }
     return "Type SEND to send it, or BARGAIN and I'll try to make it cheaper."
@@ -111,6 +118,8 @@ fn advise(quote: Quote, purse: Size, can_bargain: Bool) -> Text {
     "{short}, and the address is too long. Type TO and a shorter one."
   } else if can_bargain {
     "{short}. Type BARGAIN and I'll try to make it cheaper."
+  } else if visit.can_trim() {
+    "{short}. Type TRIM and I'll see which small words we can spare."
   } else {
     "{short}, I'm afraid. SAY it in fewer words."
   }
@@ -158,6 +167,7 @@ fn refuse(refusal: Refusal, visit: Visit) -> Text {
     :over_budget(price) =>
       "No credit, I'm afraid. That costs {price}d, and you have {visit.purse}d."
     :offer_is_open => "First tell me if you approve my suggestion: YES or NO?"
+    :no_offer if has_approved_trim(visit) => "I have no suggestion waiting."
     :no_offer => "I have no suggestion waiting. Type BARGAIN if you'd like one."
     :not_offered(code) => "{code} isn't one of the code words that I suggested."
     :no_trim_fits(price) =>
@@ -177,6 +187,8 @@ pub fn tariff_card() -> Text {
     If one of your own words is a code word in the book, it goes in
     inverted commas, and those count as one more word.
     Punctuation isn't sent. If you need a full stop, write STOP.
+    If you approve, TRIM may leave out these small words:
+    {paper.indented(trim.small_words.join(" "))}
     """
 }
 

@@ -119,6 +119,8 @@ fn follow_advice(allowance: Size, take address: List<Text>, take message: List<T
       expect 2 + address.size + 2 <= allowance
       if speech.contains("Type BARGAIN") {
         line = "bargain"
+      } else if speech.contains("Type TRIM") {
+        line = "trim"
       } else {
         expect speech.contains("fewer words") and message.size > 1
         _ = message.pop()
@@ -135,6 +137,13 @@ test "the clerk's advice leads to a telegram whenever the allowance buys one" {
   address: List<Text> = List.filled(each(1..=4), "MAY")
   message: List<Text> = ["PLEASE", "SEND", "MONEY", "NOW", "DEAR"]
   expect follow_advice(allowance, address, copy message[..each(1..=5)]) == (allowance >= 5)
+}
+
+test "the advice leads to a telegram when there are small words too" {
+  allowance = each(0..=14)
+  message: List<Text> = ["SO", "SEND", "THE", "MONEY", "I", "AM", "POOR"]
+  expect follow_advice(allowance, List.filled(each(1, 3), "MAY"), copy message[..each(1..=7)])
+    == (allowance >= 5)
 }
 
 // Parts of a message with no figure. Many make phrases, and some have marks of their own.

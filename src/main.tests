@@ -268,7 +268,10 @@ test "a trim brings a telegram within the allowance when the book can't" with sc
   with_server(() => {
     expect write_to_aunt("ann", dear_dad).contains("comes to 31d,")
     _ = ask("ann", "BARGAIN")
-    expect ask("ann", "YES").contains("comes to 29d,")
+    expect ask("ann", "YES").ends_with(
+      "comes to 29d, and you have 24d.\n"
+        + "You're 5d short. Type TRIM and I'll see which small words we can spare."
+    )
     expect ask("ann", "TRIM") == """
       Let me see which small words we can spare...
         Left out: THE IS AND
@@ -361,10 +364,23 @@ test "a trim needs no code word, and BARGAIN puts its words back" with scenarios
     offer = ask("ann", "TRIM")
     expect_trim(offer, "WE'RE A", "ON SCHOOL TRIP AND THE OLD MACHINES ARE AMAZING", 23)
     expect offer.contains("WE'RE A\n\n  Message:")
-    _ = ask("ann", "YES")
+    expect ask("ann", "YES").ends_with("\nType SEND to send it.")
     quote = ask("ann", "BARGAIN")
     expect quote.contains("  WE'RE ON A SCHOOL TRIP AND THE OLD MACHINES ARE AMAZING\nI count")
     expect quote.contains("comes to 27d,")
+  })
+}
+
+test "nothing that the clerk says suggests BARGAIN while an approved trim stands" with scenarios {
+  with_server(() => {
+    _ = write_to_aunt("ann", school_trip)
+    for line in ["TRIM", "YES"] { _ = ask("ann", line) }
+    for line in ["YES", "NO", "NO a"] { expect ask("ann", line) == "I have no suggestion waiting." }
+    expect ask("ann", "TO {"May ".repeat(5)}").contains("You're 1d short. Type TRIM ")
+    expect ask("ann", "TO {"May ".repeat(15)}").ends_with("SAY it in fewer words.")
+    expect_no_trim(ask("ann", "TRIM"), 29)
+    expect ask("ann", "TO Mum").contains("Left out: WE'RE A\n")
+    expect ask("ann", "SAY hello").ends_with("or BARGAIN and I'll try to make it cheaper.")
   })
 }
 
@@ -417,6 +433,7 @@ test "a message of 100 words can be trimmed, and one of 101 can't" with scenario
     quote = ask("ann", "SAY {"the ".repeat(101)}")
     expect ask("ann", "TRIM") == "I can't trim a message of more than 100 words."
     expect ask("ann", "QUOTE") == quote
+    expect ask("ann", "BARGAIN").ends_with("SAY it in fewer words.")
   })
 }
 
@@ -450,7 +467,8 @@ test "the clerk puts up with slips, and BYE ends the visit" with scenarios {
     expect ask("ann", "hlep").starts_with("I beg your pardon?")
     expect exchange("ann", [0xff, 0, '\n']).starts_with("I beg your pardon?")
     expect ask("ann", "x".repeat(2001)) == "That won't fit on the form. Something shorter, please."
-    expect ask("ann", "help").contains("leave the counter")
+    help = ask("ann", "help")
+    expect help.contains("leave the counter") and help.contains("\nTRIM ")
 
     reply = write_bytes("ann", "bye\nhelp\n", 1s)
     expect reply.bytes() == "Good day to you. Next, please!\r\n"
@@ -471,6 +489,9 @@ test "the tariff is on show" with scenarios {
       If one of your own words is a code word in the book, it goes in
       inverted commas, and those count as one more word.
       Punctuation isn't sent. If you need a full stop, write STOP.
+      If you approve, TRIM may leave out these small words:
+        A AN THE AND SO VERY REALLY JUST PLEASE I WE IT MY OUR AM IS ARE HAVE
+        HAS I'M WE'RE IT'S
       """
   })
 }

@@ -12,8 +12,15 @@ pub fn heading(title: Str, rule: Char) -> Text { unicode.center(" {title} ", pag
 
 // A label and its text, which is wrapped between words.
 pub fn field(label: Str, text: Str) -> Text {
-  rows = wrapping.at_spaces(text, F64(page_width - label_width), word => F64(word.size))
-  "  {label}:".pad_end(label_width) + rows.join("\n" + " ".repeat(label_width))
+  "  {label}:".pad_end(label_width) + wrap(text, margin: label_width)
+}
+
+pub fn indented(text: Str) -> Text { "  " + wrap(text, margin: 2) }
+
+// The caller fills the margin of the first row.
+fn wrap(text: Str, margin: Size) -> Text {
+  rows = wrapping.at_spaces(text, F64(page_width - margin), word => F64(word.size))
+  rows.join("\n" + " ".repeat(margin))
 }
 
 // The words that a trim leaves out, on a new line. If there are none, there's no line.

@@ -312,6 +312,13 @@ fn Visit.bargain(edit self, declined: Set<Text>) -> Reply {
   @make_offer(wording, [], Strikes { declined })
 }
 
+// Whether TRIM would get an answer, and not a refusal.
+pub fn Visit.can_trim(self) -> Bool {
+  claim result == not @has_reason_to_refuse(:trim)
+
+  @blank() is not none or (@message.size <= trim.max_words and @best_trim(Strikes {}) is :fits(_))
+}
+
 fn Visit.best_trim(self, strikes: Strikes) -> Outcome {
   trim.best(@book, strikes, @message, @address, @purse)
 }
