@@ -620,10 +620,12 @@ table Piece  | text: Str {
   code_word  | "BADGER"
   amount     | "$1,000.50"
   long       | "IMMEDIATELY"
+  the_money  | "SEND THE MONEY"
+  small      | "I AM SO"
 }
 
 type Pieces = List<Piece> where 1 <= it.size <= 4
-type Action = to(Address) | say(Pieces) | bargain | yes | no | strike(u8, u8?) | quote | send
+type Action = to(Address) | say(Pieces) | bargain | trim | yes | no | strike(u8, u8?) | quote | send
 type Actions = List<Action> where it.size <= 6
 
 // A visitor writes a message, bargains, does as they like, and then tries to send it.
@@ -631,12 +633,13 @@ type Turn { visitor: Int where 0 <= it <= 1, address: Address?, message: Pieces,
 type Turns = List<Turn> where 1 <= it.size <= 5
 
 fn line_for(action: Action, expected: Model) -> Text {
-  // A strike picks from the code words on offer, and one that never is.
-  codes = expected.offered_codes() + ["ATLAS"]
+  // A strike picks from the code words on offer, the words left out, and one that's never either.
+  codes = expected.offered_codes() + expected.left_out() + ["ATLAS"]
   match action {
     :to(address) => "TO {address.text}"
     :say(pieces) => "SAY {pieces.map(piece => piece.text).join(" ")}"
     :bargain => "BARGAIN"
+    :trim => "TRIM"
     :yes => "YES"
     :no => "NO"
     :strike(one, none) => "NO {codes[Int(one) % codes.size]}"
@@ -686,6 +689,45 @@ test "the server agrees with the model on any three commands after an offer" wit
   })
 }
 
+type SmallAllowance = Int where 4 <= it <= 16
+
+// With a full purse the book is nearly always enough, so this starts with a purse that isn't.
+test "the server agrees with the model on a visit that starts with TRIM" (
+  allowance: SmallAllowance,
+  message: Pieces,
+  actions: Actions,
+) with scenarios {
+  with_allowance(allowance, () => {
+    var expected = Model { purse: allowance }
+    arrive("ann")
+    text = message.map(piece => piece.text).join(" THE ")
+    for line in ["TO MAY", "SAY SO {text}", "TRIM"] { play("ann", edit expected, line) }
+    for action in actions + [:yes, :send] { play("ann", edit expected, line_for(action, expected)) }
+  })
+}
+
+test "the server agrees with the model on any three commands after a trim" with scenarios {
+  commands = [
+    "TO MAY", "TO A B C D", "SAY I AM SO WELL", "BARGAIN", "TRIM", "YES", "NO", "NO SO", "NO THE",
+    "NO BADGER", "SEND",
+  ]
+  first = each(commands)
+  with_allowance(10, () => {
+    for second in commands {
+      for third in commands {
+        var expected = Model { purse: 10 }
+        arrive("ann")
+        for line in ["TO MAY LEEDS", "SAY SO SEND THE MONEY AND GO", "TRIM", first, second, third] {
+          play("ann", edit expected, line)
+        }
+
+        for line in ["QUOTE", "SEND"] { play("ann", edit expected, line) }
+        scenarios.close("ann")
+      }
+    }
+  })
+}
+
 test "the clerk's advice is right a penny either side of the price" with scenarios {
   allowance = each(4..=8)
   scenarios.run(
@@ -709,6 +751,7 @@ test "a line that isn't a request leaves the form, the offer and the purse alone
     "send money",
     "yes please",
     "bargain hard",
+    "trim it",
     "to",
     "to José",
     "say ...",

@@ -50,14 +50,29 @@ fn fewest_words(message: [Text], declined: [Text]) -> Int {
   fewest
 }
 
+const small_words: List<Text> =
+  split("A AN THE AND SO VERY REALLY JUST PLEASE I WE IT MY OUR AM IS ARE HAVE HAS I'M WE'RE IT'S")
+
+fn without(message: [Text], positions: [Int]) -> List<Text> {
+  var rest = List<Text>()
+  for at, word in message {
+    if not positions.has(at) { rest.push(word) }
+  }
+
+  rest
+}
+
 pub data Model {
   purse: Int,
   address: List<Text> = [],
   message: List<Text> = [],
   wording: List<Text> = [],  // as it's printed
   offer: List<Text>? = none,
-  declined: List<Text> = [],
+  declined: List<Text> = [],  // code words, and small words that have to stay
+  gaps: List<Int> = [],       // the positions that the offer leaves out, or else that the form does
 }
+
+pub fn Model.left_out(self) -> List<Text> { @gaps.map(at => copy @message[at]) }
 
 pub fn Model.offered_codes(self) -> List<Text> {
   if @offer is some(offer) { offer.filter(word => is_code(word)) } else { [] }
@@ -70,6 +85,7 @@ pub fn Model.hear(edit self, line: Str, speech: Str) {
   rest = copy words[1..]
   if words[0][..] is "YES" | "NO" and @offer is none {
     expect reply.starts_with("I have no suggestion waiting.")
+    expect reply.contains("BARGAIN") == @gaps.is_empty()
     return
   }
 
@@ -79,17 +95,26 @@ pub fn Model.hear(edit self, line: Str, speech: Str) {
       @wording = plainly(rest)
       @message = rest
       @offer = none
+      @gaps = []
     }
     "BARGAIN" => if @is_filled_in() { @bargain([], reply) }
+    "TRIM" => if @is_filled_in() and not @trim([], speech) { return }
     "YES" => @wording = @offer.take() else panic("no offer")
-    "NO" if rest.is_empty() => @offer = none
+    "NO" if rest.is_empty() => {
+      @offer = none
+      @gaps = []
+    }
     "NO" => {
-      if rest.first_where(word => not @offered_codes().has(word)) is some(wrong) {
+      if rest.first_where(word => not (@offered_codes() + @left_out()).has(word)) is some(wrong) {
         expect reply == "{wrong} isn't one of the code words that I suggested."
         return
       }
 
-      @bargain(@declined + rest, reply)
+      if @gaps.is_empty() {
+        @bargain(@declined + rest, reply)
+      } else if not @trim(@declined + rest, speech) {
+        return
+      }
     }
     "SEND" => if @is_filled_in() { return @send(reply) }
     "QUOTE" => {}
@@ -108,6 +133,7 @@ fn Model.bargain(edit self, take declined: List<Text>, reply: Str) {
   @wording = plainly(@message)
   @declined = declined
   @offer = none
+  @gaps = []
   fewest = fewest_words(@message, @declined)
   if fewest == count_all(@wording) {
     expect reply.starts_with("The book can save you nothing more.")
@@ -115,10 +141,57 @@ fn Model.bargain(edit self, take declined: List<Text>, reply: Str) {
   }
 
   shown = reply.cut_text("Message:").1 else panic("no offer in {reply}")
-  offer = split(shown.cut_text("That would be").0)
-  expect count_all(offer) == fewest and not offer.any(word => @declined.has(word))
-  expect offer.flat_map(word => phrase_for(word) else [copy word.trim_chars("\"")]) == @message
+  @adopt(split(shown.cut_text("That would be").0))
+}
+
+fn Model.adopt(edit self, take offer: List<Text>) {
+  meant = without(@message, @gaps)
+  expect count_all(offer) == fewest_words(meant, @declined)
+  expect not offer.any(word => is_code(word) and @declined.has(word))
+  expect offer.flat_map(word => phrase_for(word) else [copy word.trim_chars("\"")]) == meant
   @offer = offer
+}
+
+// Every way to leave out small words, as (how many, price, positions), in the order of preference.
+fn Model.trims(self, declined: [Text]) -> List<(Int, Int, List<Int>)> {
+  var sets: List<List<Int>> = [[]]
+  for at, word in @message {
+    if small_words.has(word) and not declined.has(word) { sets += sets.map(set => set + [at]) }
+  }
+
+  sets
+    .filter(set => set.size < @message.size)
+    .map(
+      set => (set.size, @price([]) + 2 * fewest_words(without(@message, set), declined), copy set)
+    )
+    .sorted()
+}
+
+// Returns false if the clerk has to refuse.
+fn Model.trim(edit self, take declined: List<Text>, speech: Str) -> Bool {
+  if @message.size > 100 {
+    expect speech == "I can't trim a message of more than 100 words."
+    return false
+  }
+
+  trims = @trims(declined)
+  (_, _, gaps) = trims.first_where(trim => trim.1 <= @purse) else {
+    lowest = trims.map(trim => trim.1).min() else panic("no trims")
+    expect speech
+      == "No trim fits, I'm afraid. The lowest price is {lowest}d, and you have {@purse}d."
+    return false
+  }
+
+  if gaps.is_empty() {
+    @bargain(declined, flatten(speech))
+  } else {
+    @wording = plainly(@message)
+    @declined = declined
+    @gaps = gaps
+    @adopt(split(field(speech, "Message") else panic("no offer in {speech}")))
+  }
+
+  true
 }
 
 fn Model.expect_standing(self, reply: Str) {
@@ -129,8 +202,14 @@ fn Model.expect_standing(self, reply: Str) {
   } else if @offer is some(offer) {
     meanings = Set.of(@offered_codes())
       .map(code => "{code} {(phrase_for(code) else panic("not code")).join(" ")}")
+    var shown = "{meanings.join(" ")} Message: {offer.join(" ")}"
+    if not @gaps.is_empty() {
+      reading = without(@message, @gaps).join(" ")
+      shown = flatten("Left out: {@left_out().join(" ")} {shown} Reading: {reading}")
+    }
+
     expect reply.contains(
-      "... {meanings.join(" ")} Message: {offer.join(" ")} That would be {@price(offer)}d"
+      "... {shown} That would be {@price(offer)}d"
         + " in place of {@price(@wording)}d, and you have {@purse}d."
     )
   } else {
@@ -141,13 +220,27 @@ fn Model.expect_standing(self, reply: Str) {
 fn Model.expect_quote(self, reply: Str) {
   price = @price(@wording)
   has_quotes = @wording.any(word => word.starts_with("\""))
-  next = if has_quotes { "Inverted commas" } else { "I count" }
+  next = @left_out_line() + if has_quotes { "Inverted commas" } else { "I count" }
   advice = if price > @purse { "You're {price - @purse}d short" } else { "Type SEND" }
   expect reply.contains("To: {@address.join(" ")} Message: {@wording.join(" ")} {next}")
   expect reply.contains(
     "I count {counted(count_all(@address))} in the address and {count_all(@wording)} in the message."
       + " With handling, that comes to {price}d, and you have {@purse}d. {advice}"
   )
+
+  can_bargain = @gaps.is_empty()
+    and not reply.starts_with("The book can save")
+    and not @wording.any(word => is_code(word))
+  has_room = @price(["WORD"]) <= @purse
+  must_cut = price > @purse and has_room and not can_bargain
+  can_trim = must_cut and @message.size <= 100 and @trims([]).any(trim => trim.1 <= @purse)
+  expect reply.contains("BARGAIN") == (can_bargain and has_room)
+  expect reply.contains("TRIM") == can_trim
+  expect reply.contains("fewer words") == (must_cut and not can_trim)
+}
+
+fn Model.left_out_line(self) -> Text {
+  if @gaps.is_empty() { "" } else { "Left out: {@left_out().join(" ")} " }
 }
 
 fn counted(words: Int) -> Text {
@@ -164,7 +257,7 @@ fn Model.send(edit self, reply: Str) {
     items = @address.map(word => "Address {word} {counted(count(word))} {count(word)}d")
       + @wording.map(word => "Message {word} {counted(count(word))} {2 * count(word)}d")
     expect reply.contains("= To: {@address.join(" ")} Message: {@wording.join(" ")} --")
-    expect reply.contains("- Reading: {@message.join(" ")} --")
+    expect reply.contains("- Reading: {without(@message, @gaps).join(" ")} {@left_out_line()}--")
     expect reply.contains("- Handling 2d {items.join(" ")} Total {price}d ==")
     expect reply.contains("You have {@purse - price}d left.")
     self = Model { purse: @purse - price }
