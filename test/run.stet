@@ -54,6 +54,20 @@ fn main() {
   all_ask(visitors, "BOOK {"'".repeat(995)}money{"-".repeat(995)}", "BELFRY")
   all_ask(visitors, "NO {"'dahlia'--".repeat(199)}dahlia-", "can save you nothing more")
 
+  // Once the purse is low, these 100 words need a trim. Any may go, and many make phrases.
+  all_ask(visitors, "TO {"a ".repeat(998)}a", "comes to 1727d")
+  all_ask(visitors, "SEND", "You have 278d left")
+  all_ask(visitors, "TO {"a ".repeat(256)}", "What's the message?")
+  all_ask(visitors, "SAY{" I we am have are".repeat(20)}", "comes to 458d")
+  all_ask(visitors, "TRIM", "278d in place of 458d")
+  all_ask(visitors, "NO we", "The lowest price is 298d")
+  all_ask(visitors, "NO{" am".repeat(666)}", "The lowest price is 298d")
+  all_ask(visitors, "YES", "Left out: ")
+  all_ask(visitors, "TO {"a ".repeat(266)}", "Type TRIM")
+  all_ask(visitors, "TRIM", "278d in place of 468d")
+  all_ask(visitors, "SAY{" a".repeat(998)}", "comes to 2264d")
+  all_ask(visitors, "TRIM", "more than 100 words")
+
   // On Windows, :term is a kill.
   stopped = exec.stop(server, :term, 10s)
   if stopped is not :exited(0) and Process.system() is not :windows {
