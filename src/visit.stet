@@ -3,7 +3,7 @@
 import ./book { Book }
 import ./shorten
 import ./tariff { Item, Quote }
-import ./trim { Outcome, Strikes }
+import ./trim { Outcome, Strikes, Trim }
 import ./wire { WireWord }
 
 // It's unique, so that nobody can keep a copy with a fuller purse.
@@ -18,12 +18,21 @@ pub unique type Visit {
   pub readonly offer: Offer? = none,  // the suggestion that is waiting for a yes or a no
 }
   claim every method { @purse <= old @purse }
-  claim @book.reading(@wording) == @message
+  // The wording says all of the message but the small words that are left out, and never none of
+  // it.
+  claim trim.is_split(@message, @book.reading(@wording), @left_out)
+  claim every word in @left_out { trim.is_small(word) }
+  claim @left_out.is_empty() or @left_out.size < @message.size
   claim if @quoted is some(pence) { pence == tariff.telegram_price(@address, @wording) }
   claim if @quoted is not none or @offer is not none { @address.size > 0 and @message.size > 0 }
   claim @quoted is none or @offer is none
   claim if @offer is some(offer) {
-    shorten.is_cheapest(@book, offer.strikes.declined, @message, offer.wording)
+    trim.is_trim_of(@book, offer.strikes, @message, offer.as_trim())
+      and (offer.left_out.is_empty() or @message.size <= trim.max_words)
+  }
+  claim if @offer is some(offer) {
+    shorten.is_cheapest(@book, offer.strikes.declined, @book.reading(offer.wording), offer.wording)
+      and @left_out.is_empty()
       and offer.price == tariff.telegram_price(@address, offer.wording)
       and offer.plain_price == tariff.telegram_price(@address, @wording)
       and every word in @wording { not @book.is_code(word) }
@@ -32,18 +41,22 @@ pub unique type Visit {
   claim every word in @wording { shorten.is_plain_or_saves(@book, word) }
   claim if @offer is some(offer) {
     offer.price < offer.plain_price
-      and offer.wording.any(word => @book.is_code(word))
+      and (offer.left_out.size > 0 or offer.wording.any(word => @book.is_code(word)))
       and every word in offer.wording { shorten.is_plain_or_saves(@book, word) }
   }
-  // However long a visitor bargains, there's no more to remember than the book has code words.
+  // However long a visitor bargains, there's no more to remember than code words and small words.
   claim if @offer is some(offer) { offer.strikes.declined.size <= @book.phrases.size }
   claim if @offer is some(offer) {
     every code in offer.strikes.declined { @book.phrases.has(code) }
+  }
+  claim if @offer is some(offer) {
+    every word in offer.strikes.kept { trim.is_small(word) }
   }
 
 pub fn Visit.new(book: Book, allowance: Size) -> Visit {
   claim result.purse == allowance and result.quoted is none and result.offer is none
   claim result.address.is_empty() and result.message.is_empty() and identical(result.book, book)
+  claim result.left_out.is_empty()
 
   Visit { book, purse: allowance }
 }
@@ -84,6 +97,38 @@ pub data Offer {
   strikes: Strikes,
   price: Int,
   plain_price: Int,  // what the whole message costs with no substitutions
+}
+
+spec fn Offer.as_trim(self) -> Trim { Trim { left_out: @left_out, wording: @wording } }
+
+spec fn Offer.uses_code(self, book: Book, code: Str) -> Bool {
+  any word in @wording { word.text == code and book.is_code(word) }
+}
+
+// The strikes so far, and `words` as well.
+fn Offer.strikes_with(self, book: Book, words: [Text]) -> Strikes {
+  claim every word: Text {
+    result.declined.has(word)
+      == (@strikes.declined.has(word) or (words.has(word) and @uses_code(book, word)))
+  }
+
+  claim every word: Text {
+    result.kept.has(word) == (@strikes.kept.has(word) or (words.has(word) and @left_out.has(word)))
+  }
+
+  codes = words.filter(word => @has_code(book, word))
+  small = words.filter(word => @left_out.has(word))
+  Strikes {
+    declined: @strikes.declined.union(Set.of(codes)),
+    kept: @strikes.kept.union(Set.of(small)),
+  }
+}
+
+fn Offer.has_code(self, book: Book, text: Str) -> Bool {
+  claim result == @uses_code(book, text)
+
+  word = WireWord { text }
+  book.is_code(word) and @wording.has(word)
 }
 
 pub data Receipt {
@@ -140,12 +185,14 @@ pub fn Visit.answer(edit self, request: Request) -> Reply {
 
   claim 0 <= @purse <= old @purse
 
-  // The telegram goes to their address, and expands to their words.
+  // The telegram goes to their address, and expands to their words, but for those that it lists.
   claim if result is :sent(receipt) {
     receipt.address == old @address
       and receipt.wording == old @wording
-      and @book.reading(receipt.wording) == old @message
-      and receipt.reading == old @message
+      and receipt.left_out == old @left_out
+      and receipt.reading == @book.reading(receipt.wording)
+      and trim.is_split(old @message, receipt.reading, receipt.left_out)
+      and (receipt.left_out.size > 0 or receipt.reading == old @message)
   }
 
   // Only the visitor writes on the form, and sending it leaves a blank one.
@@ -163,25 +210,36 @@ pub fn Visit.answer(edit self, request: Request) -> Reply {
     @wording == old @wording or every word in @wording { not @book.is_code(word) }
   }
 
-  // What they approved stays on the form until they write a new message, bargain again or send it.
+  // The same goes for leaving words out.
+  claim if request is :approve and old @offer is some(offer) {
+    @left_out == offer.left_out
+  } else {
+    @left_out.is_empty() or (@left_out == old @left_out and @wording == old @wording)
+  }
+
+  // What they approved stays on the form until they write a new message, bargain or trim again, or
+  // send it.
   claim match request {
-    :address(_) | :quote | :reject => @wording == old @wording
-    :send => result is :sent(_) or @wording == old @wording
+    :address(_) | :quote | :reject => @wording == old @wording and @left_out == old @left_out
+    :send => result is :sent(_) or (@wording == old @wording and @left_out == old @left_out)
     :message(_) | :bargain | :trim | :approve | :decline(_) => true
   }
 
   // An open offer outlasts QUOTE and a new address, so YES approves the wording that they saw.
   claim if old @offer is some(before) and request is :address(_) | :quote and @address.size > 0 {
-    result is :offer(offer) and offer.wording == before.wording
+    result is :offer(offer)
+      and offer.wording == before.wording
+      and offer.left_out == before.left_out
   }
 
-  // Writing a message or bargaining leaves only their own words on the form.
+  // Writing a message, bargaining or trimming leaves just their own words on the form, and all of
+  // them.
   claim if request is :message(_) or result is :offer(_) | :no_saving(_) {
-    every word in @wording { not @book.is_code(word) }
+    @left_out.is_empty() and every word in @wording { not @book.is_code(word) }
   }
 
   // The clerk only says that the book can't help after looking in it.
-  claim if result is :no_saving(_) { request is :bargain | :decline(_) }
+  claim if result is :no_saving(_) { request is :bargain | :trim | :decline(_) }
 
   // A new message or a NO ends the offer.
   claim if request is :message(_) | :reject { @offer is none }
@@ -193,7 +251,16 @@ pub fn Visit.answer(edit self, request: Request) -> Reply {
   }
 
   claim if request is :decline(codes) and old @offer is some(offer) and result is not :refused(_) {
-    @has_cheapest(result, offer.strikes.declined.union(Set.of(codes)))
+    if offer.left_out.is_empty() {
+      @has_cheapest(result, offer.strikes.declined.union(Set.of(codes)))
+    } else {
+      @has_best_trim(result, offer.strikes_with(@book, codes))
+    }
+  }
+
+  // Trimming starts with no strikes too.
+  claim if request is :trim and @address.size > 0 and @message.size > 0 {
+    result is :refused(_) or @has_best_trim(result, Strikes {})
   }
 
   claim if result is :offer(offer) and request is :address(_) | :quote {
@@ -242,10 +309,14 @@ pub fn Visit.answer(edit self, request: Request) -> Reply {
 spec fn Visit.has_reason_to_refuse(self, request: Request) -> Bool {
   match request {
     :address(_) | :message(_) | :quote | :bargain => false
-    :trim => @blank() is none
-      and (@message.size > trim.max_words or @best_trim(Strikes {}) is :too_dear(_))
+    :trim =>
+      @blank() is none and (@message.size > trim.max_words or not @has_trim_that_fits(Strikes {}))
     :approve | :reject => @offer is none
-    :decline(codes) => @offer is none or not every code in codes { @is_on_offer(code) }
+    :decline(words) => {
+      offer = @offer else return true
+      (not every word in words { @is_on_offer(word) })
+        or (offer.left_out.size > 0 and not @has_trim_that_fits(offer.strikes_with(@book, words)))
+    }
     :send => @offer is not none or (@quoted is some(pence) and pence > @purse)
   }
 }
@@ -257,21 +328,46 @@ spec fn Visit.is_true_reason(self, request: Request, refusal: Refusal) -> Bool {
     :offer_is_open => request is :send and @offer is not none
     :no_offer => request is :approve | :reject | :decline(_) and @offer is none
     :not_offered(code) => request is :decline(codes) and codes.has(code) and not @is_on_offer(code)
-    :no_trim_fits(price) => request is :trim and price > @purse
+    :no_trim_fits(price) => price > @purse and match request {
+      :trim => trim.is_lowest_price(@book, Strikes {}, @message, @address, price)
+      :decline(words) => @offer is some(offer)
+        and trim.is_lowest_price(@book, offer.strikes_with(@book, words), @message, @address, price)
+      else => false
+    }
     :too_long_to_trim => request is :trim and @message.size > trim.max_words
   }
 }
 
-// Whether the open offer uses `code` as a code word.
-spec fn Visit.is_on_offer(self, code: Str) -> Bool {
-  @offer is some(offer) and any word in offer.wording { word.text == code and @book.is_code(word) }
+// Whether the open offer uses `word` as a code word, or leaves it out.
+spec fn Visit.is_on_offer(self, word: Text) -> Bool {
+  @offer is some(offer) and (offer.uses_code(@book, word) or offer.left_out.has(word))
 }
 
 spec fn Visit.has_cheapest(self, reply: Reply, declined: Set<Text>) -> Bool {
   match reply {
-    :offer(offer) => offer.strikes.declined == declined
+    :offer(offer) => offer.left_out.is_empty()
+      and offer.strikes.declined == declined
+      and offer.strikes.kept.is_empty()
       and shorten.is_cheapest(@book, declined, @message, offer.wording)
     :no_saving(_) => shorten.is_cheapest(@book, declined, @message, @wording)
+    else => false
+  }
+}
+
+spec fn Visit.has_trim_that_fits(self, strikes: Strikes) -> Bool {
+  any other: Trim {
+    trim.is_trim_of(@book, strikes, @message, other)
+      and tariff.telegram_price(@address, other.wording) <= @purse
+  }
+}
+
+// If nothing has to be left out, the reply is the one that bargaining gives.
+spec fn Visit.has_best_trim(self, reply: Reply, strikes: Strikes) -> Bool {
+  match reply {
+    :offer(offer) if offer.left_out.size > 0 => offer.strikes == strikes
+      and trim.is_best_fit(@book, strikes, @message, @address, @purse, offer.as_trim())
+    :offer(offer) => offer.price <= @purse and @has_cheapest(reply, strikes.declined)
+    :no_saving(quote) => quote.pence <= @purse and @has_cheapest(reply, strikes.declined)
     else => false
   }
 }
@@ -309,6 +405,8 @@ fn Visit.bargain(edit self, declined: Set<Text>) -> Reply {
   }
 
   @wording = @book.plain_wording(@message)
+  proof shorten.savings_add_up(@book, wording)
+  proof shorten.savings_add_up(@book, @wording)
   @make_offer(wording, [], Strikes { declined })
 }
 
@@ -325,6 +423,10 @@ fn Visit.best_trim(self, strikes: Strikes) -> Outcome {
 
 // Like bargaining, this puts the whole message back on the form, unless it's refused.
 fn Visit.trim(edit self, strikes: Strikes) -> Reply {
+  proved require @blank() is none
+  proved require every code in strikes.declined { @book.phrases.has(code) }
+  proved require every word in strikes.kept { trim.is_small(word) }
+
   if @message.size > trim.max_words { return :refused(:too_long_to_trim) }
   match @best_trim(strikes) {
     :too_dear(price) => :refused(:no_trim_fits(price))
@@ -334,13 +436,20 @@ fn Visit.trim(edit self, strikes: Strikes) -> Reply {
       @offer = none
       @left_out = []
       @wording = @book.plain_wording(@message)
+
+      // The whole message can't fit, or nothing would be left out. So the trim costs less.
+      prove trim.is_trim_of(@book, strikes, @message, Trim { left_out: [], wording: @wording })
       @make_offer(found.wording, found.left_out, strikes)
     }
   }
 }
 
 fn Visit.make_offer(edit self, wording: [WireWord], left_out: [Text], strikes: Strikes) -> Reply {
-  proved require @blank() is none and @quoted is none
+  proved require @blank() is none and @quoted is none and @left_out.is_empty()
+  proved require trim.is_trim_of(@book, strikes, @message, Trim { left_out, wording })
+  proved require left_out.is_empty() or @message.size <= trim.max_words
+  proved require tariff.wording_price(wording) < tariff.wording_price(@wording)
+  proved require every word in strikes.kept { trim.is_small(word) }
   proved require shorten.is_cheapest(@book, strikes.declined, @book.reading(wording), wording)
   proved require every code in strikes.declined { @book.phrases.has(code) }
   proved require left_out.size > 0 or wording.any(word => @book.is_code(word))
@@ -348,8 +457,6 @@ fn Visit.make_offer(edit self, wording: [WireWord], left_out: [Text], strikes: S
   proved require every word in @wording { not @book.is_code(word) }
 
   proof no_more_than_the_book(@book, strikes.declined)
-  proof shorten.savings_add_up(@book, wording)
-  proof shorten.savings_add_up(@book, @wording)
   offer = Offer {
     wording,
     left_out,
@@ -371,17 +478,14 @@ proof fn no_more_than_the_book(book: Book, codes: Set<Text>) {
 
 fn Visit.decline(edit self, words: [Text]) -> Reply {
   offer = @offer else return :refused(:no_offer)
-  var strikes = copy offer.strikes
-  for text in words {
-    word = WireWord { text }
-    is_code = @book.is_code(word) and offer.wording.has(word)
-    is_left_out = offer.left_out.has(text)
-    if not (is_code or is_left_out) { return :refused(:not_offered(text)) }
-    if is_code { strikes.declined.add(text) }
-    if is_left_out { strikes.kept.add(text) }
+  for word in words {
+    if not (offer.has_code(@book, word) or offer.left_out.has(word)) {
+      return :refused(:not_offered(word))
+    }
   }
 
-  if offer.left_out.is_empty() { @bargain(strikes.declined) } else { @trim(strikes) }
+  if offer.left_out.is_empty() { return @bargain(offer.strikes.declined.union(Set.of(words))) }
+  @trim(offer.strikes_with(@book, words))
 }
 
 fn Visit.send(edit self) -> Reply {
