@@ -173,8 +173,6 @@ fn pick(words: [Text], stays: [Bool], wanted: Bool) -> List<Text> {
 
   var found = List<Text>()
   for at, word in words {
-    invariant found == picked(words[..at], stays[..at], wanted)
-
     if stays[at] == wanted { found.push(word) }
   }
 
@@ -187,8 +185,9 @@ fn plan(book: Book, strikes: Strikes, message: [Text]) -> List<Draft?> {
 
   var rows: List<List<Draft?>> = [[Draft { stays: [], size: 0, price: 0, wording: proof_only([]) }]]
   for end in 1..message.size + 1 {
+    // There's a row for each beginning of the message so far.
     invariant rows.size == end
-    invariant every done in 0..end { is_row(book, strikes, message[..done], rows[done]) }
+      and every done in 0..end { is_row(book, strikes, message[..done], rows[done]) }
 
     rows.push(next_row(book, strikes, message[..end], rows))
   }
@@ -205,7 +204,6 @@ fn next_row(book: Book, strikes: Strikes, words: [Text], rows: [List<Draft?>]) -
   var row = List<Draft?>()
   for size in 0..words.size + 1 {
     invariant row.size == size
-    invariant every done in 0..size { is_best_join(rows, lasts, done, row[done]) }
 
     row.push(best_draft(rows, lasts, size))
   }
@@ -219,13 +217,7 @@ fn best_draft(rows: [List<Draft?>], lasts: [Draft], size: Size) -> Draft? {
   claim is_best_join(rows, lasts, size, result)
 
   var found: Draft? = none
-  for at, last in lasts {
-    invariant if found is some(draft) {
-      any tried in lasts { is_join(rows, tried, size, draft) }
-    }
-
-    invariant every tried in 0..at { is_no_worse_than_join(rows, lasts[tried], size, found) }
-
+  for last in lasts {
     row = rows[rows.size - last.stays.size]
     if not (0 <= size - last.size < row.size) { continue }
     first = row[size - last.size] else continue

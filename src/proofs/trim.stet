@@ -154,9 +154,6 @@ proof fn picking_in_two(words: [Text], first: [Bool], last: [Bool], wanted: Bool
 
   if last.size > 0 {
     picking_in_two(words[..words.size - 1], first, last[..last.size - 1], wanted)
-    prove (first + last)[..words.size - 1] == first + last[..last.size - 1]
-    prove words[..words.size - 1][first.size..] == words[first.size..][..last.size - 1]
-    prove words[..words.size - 1][..first.size] == words[..first.size]
   }
 }
 
@@ -198,14 +195,10 @@ proof fn the_last_phrase_matches(strikes: Strikes, words: [Text], before: [Text]
   if phrase.size > 0 {
     rest = words[..words.size - 1]
     if phrase.last() == words.last() {
-      prove (before + phrase)[..before.size + phrase.size - 1] == before + phrase[..phrase.size - 1]
       the_last_phrase_matches(strikes, rest, before, phrase[..phrase.size - 1])
     } else {
       the_last_phrase_matches(strikes, rest, before, phrase)
     }
-
-    start = match_start(strikes, words, phrase)
-    prove rest[..start] == words[..start]
   }
 }
 
@@ -221,13 +214,9 @@ proof fn a_join_is_a_draft(
   require is_join(rows, last, draft.size, draft)
   claim is_draft_of(book, strikes, words, draft)
 
-  end = words.size - last.stays.size
-  prove is_row(book, strikes, words[..end], rows[end])
   if draft_before(rows, last, draft.size) is some(first) {
-    prove is_draft_of(book, strikes, words[..end], first) and first.size == draft.size - last.size
     picking_in_two(words, first.stays, last.stays, true)
     picking_in_two(words, first.stays, last.stays, false)
-    prove book.reading(draft.wording) == book.reading(first.wording) + book.reading(last.wording)
   }
 }
 
@@ -248,26 +237,16 @@ proof fn nothing_beats_the_joins(
 
   reading = book.reading(other)
   if reading.last() == words.last() {
-    prove other.size > 0
     word = other[other.size - 1]
     before = other[..other.size - 1]
     phrase = book.meaning(word)
-    prove other == before + [word]
-    prove reading == book.reading(before) + phrase
-    prove wording_price(other) == wording_price(before) + word_price(word)
     the_last_phrase_matches(strikes, words, book.reading(before), phrase)
     end = match_start(strikes, words, phrase)
     prove is_row(book, strikes, words[..end], rows[end])
-    prove can_send(book, strikes, words[..end], before)
-    prove row_beats(rows[end], book.reading(before).size, wording_price(before))
     prove has_ending_for(strikes, words, lasts, phrase, word_price(word))
-    prove has_ending(lasts, words.size - end, phrase.size, word_price(word))
   } else {
-    end = words.size - 1
-    prove is_row(book, strikes, words[..end], rows[end])
-    prove can_send(book, strikes, words[..end], other)
-    prove row_beats(rows[end], reading.size, wording_price(other))
-    prove has_ending(lasts, 1, 0, 0)
+    // The last word is left out, so the same wording does for the words before it.
+    prove can_send(book, strikes, words[..words.size - 1], other)
   }
 }
 
@@ -289,7 +268,6 @@ proof fn best_joins_make_a_row(
       draft.size == size and is_draft_of(book, strikes, words, draft)
     }
   } by {
-    prove is_best_join(rows, lasts, size, row[size])
     if row[size] is some(joined)
         and lasts.first_where(last => is_join(rows, last, size, joined)) is some(last) {
       a_join_is_a_draft(book, strikes, words, rows, last, joined)
@@ -316,5 +294,4 @@ proof fn no_trim_beats_the_row(
   claim row_beats(row, message.size - other.left_out.size, wording_price(other.wording))
 
   any_split_leaves(strikes, message, book.reading(other.wording), other.left_out)
-  prove can_send(book, strikes, message, other.wording)
 }
