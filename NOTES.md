@@ -66,8 +66,9 @@
   and the telegram have a `Left out:` line, and neither a quote nor a stray YES or NO suggests BARGAIN.
 - SEND and YES with words after them are refused, so that typing "send money" costs nothing.
 - A visitor who's short is told to shorten the address if even one word couldn't be sent there, and to
-  leave if they can't afford any telegram. Otherwise they're told to bargain. Where that's been tried
-  or a trim stands, they're told to TRIM, or to use fewer words if TRIM would be refused.
+  leave if they can't afford any telegram. Otherwise they're told to bargain. But if they've approved
+  an offer, or have just heard that the book can't help, they're told to TRIM, or to use fewer words if
+  TRIM would be refused.
 - A visitor may send several telegrams from one allowance. Sending one clears the whole form.
 - `?` means HELP, and QUIT means BYE.
 - If a connection's first line looks like a browser's, even as `SAY see HTTP/1.1` does, it's closed.
