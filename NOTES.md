@@ -1,14 +1,16 @@
 # Notes
 
 ## Open questions about the spec
-1. Should TRIM refuse a message of more than 100 words even when its cheapest wording fits the purse?
-   The ticket says both that it's refused and that TRIM then does what BARGAIN does. For now it's
-   refused, and BARGAIN still works. It takes an allowance well above 24d for this to matter.
+1. What should CUT do with a word that an approved code word stands for, as in `CUT we` once JETTY
+   (WE ARE) is approved? The ticket says both that the word goes everywhere and that approved code words
+   stay, and they can't both happen. Rule 5 decides it for now: the cut is refused, even if it names the
+   whole phrase, and the clerk says how to take the approval back. The other way is to drop the code
+   word and spell out the rest of its phrase, which changes rule 5 and can raise the price.
 
 ## What must always hold
 1. The clerk's suggestion is the cheapest wording that the book allows, even where phrases overlap.
    For a trim, it's the cheapest wording of the words that stay.
-2. Expanding my telegram gives back my words, in order, except those that rule 9 lets go.
+2. Expanding my telegram gives back my words, in order, except those that I cut or that rule 9 lets go.
 3. The items on my bill add up to the price that I was last quoted, and that's what I pay.
 4. Nothing is sent that I can't pay for, and nothing that I can pay for is refused over money.
 5. No code word is sent unless I approved it, and one that I approved stays until I SAY or BARGAIN again,
@@ -16,18 +18,21 @@
 6. I only pay when a telegram is sent, and never twice for one telegram.
 7. In a message with no figure, putting single inverted commas around some words, or a dash in place of
    a space, changes neither the clerk's offer nor the price.
-8. Every letter and figure that I type comes back in the reading, in order, except in the words that
-   rule 9 lets go.
+8. Every letter and figure that I type comes back in the reading, in order, except in the words that I cut
+   or that rule 9 lets go.
 9. Only small words that I approved losing are left out. The reading is all my other words, in order.
+   A word that I've cut counts as never typed.
 10. A trim fits my purse when it's chosen, and none that fits and respects my strikes leaves out fewer
     words. I'm only told that none fits when that's true.
+11. CUT takes no word out of my message but those that I name.
+12. I'm never billed for a word that I've cut from my message.
 
 ## Other rules
 - An allowance belongs to one connection. Anyone who connects again gets another, and nothing is saved.
 - Words are sent in capitals, so "my words" ignores case and the punctuation between words.
 - `. , : ; ! ? " ( )` only separate words, but `3.50`, `1,000`, `10:30` and `.5` stay whole.
   `' - / & $ %` are part of a word, and the tariff counts them as letters. These rules apply to a
-  message, an address, a strike and a search of the book.
+  message, an address, a strike, a cut and a search of the book.
 - Two or more hyphens together are a dash, which separates words wherever it stands, and is never sent
   or charged for. It takes every hyphen that touches it, so `low---5` is `LOW 5`, with no minus.
 - A word with no figure then loses all the apostrophes and hyphens at its two ends, so those by
@@ -49,13 +54,13 @@
 - A declined code word is out for the whole message, and the next offer is the cheapest without it.
 - Only NO by itself turns the whole offer down. With marks and no word, as in `NO ?` or `NO ...`, it
   isn't understood.
-- While an offer is open, SEND is refused. TO keeps the offer at a new price, and SAY ends it.
-- BARGAIN and TRIM start again from the whole message as it was written, and forget what the visitor
-  approved or declined. BARGAIN never leaves a word out.
+- While an offer is open, SEND is refused. TO keeps the offer at a new price, and SAY or CUT ends it.
+- BARGAIN and TRIM start again from the whole message as it was written, less any words that were cut,
+  and forget what the visitor approved or declined. BARGAIN never leaves a word out.
 - TRIM never touches the address, and leaves at least one word of the message. Each occurrence of a
   small word goes or stays separately, and a phrase may match across one that goes.
 - TRIM asks for a missing address before it counts the message's words. The limit of 100 is on words as
-  they're written, however many each is charged as.
+  they're written, however many each is charged as. It holds even if the book alone would be enough.
 - The lowest price in a refusal is for the whole telegram, and may be that of leaving nothing out.
 - A strike from a trim gets the best trim under all the strikes so far, at the current address. If none
   fits, it's refused, and the offer and the earlier strikes stand.
@@ -64,11 +69,18 @@
 - TO and QUOTE keep a trim, whether it's open or approved, even if it no longer fits or isn't needed.
 - An approved trim stays until SAY, BARGAIN, a TRIM that isn't refused, or sending. Until then, quotes
   and the telegram have a `Left out:` line, and neither a quote nor a stray YES or NO suggests BARGAIN.
+  It also ends once every word that it left out has been cut.
+- If CUT has several reasons to refuse, the clerk gives the first of these: a word isn't in the message,
+  no word would be left to send, an approved code word stands for a word. It refuses with no address too.
+- To cut a word that an approved code word stands for, the visitor is told to BARGAIN first. While an
+  approved trim stands, they're told to TRIM first, or to SAY it again if TRIM would be refused.
+- CUT may name a word twice. A word that's both the visitor's own and an approved code word is only cut
+  where it's their own.
 - SEND and YES with words after them are refused, so that typing "send money" costs nothing.
 - A visitor who's short is told to shorten the address if even one word couldn't be sent there, and to
   leave if they can't afford any telegram. Otherwise they're told to bargain. But if they've approved
-  an offer, or have just heard that the book can't help, they're told to TRIM, or to use fewer words if
-  TRIM would be refused.
+  an offer, or have just heard that the book can't help, they're told to TRIM, or, if TRIM would be
+  refused, to CUT or SAY it in fewer words.
 - A visitor may send several telegrams from one allowance. Sending one clears the whole form.
 - `?` means HELP, and QUIT means BYE.
 - If a connection's first line looks like a browser's, even as `SAY see HTTP/1.1` does, it's closed.
