@@ -173,6 +173,21 @@ fn refuse(refusal: Refusal, visit: Visit) -> Text {
     :no_trim_fits(price) =>
       "No trim fits, I'm afraid. The lowest price is {price}d, and you have {visit.purse}d."
     :too_long_to_trim => "I can't trim a message of more than {trim.max_words} words."
+    :not_in_message(word) => "{word} isn't one of the words that you wrote in your message."
+    :nothing_left => "That would leave no word to send."
+    :in_approved_code(word, code) =>
+      "{word} is part of {code}, a code word that you approved.\n{how_to_cut_from_code(visit)}"
+  }
+}
+
+// BARGAIN and TRIM both take the code words off the form.
+fn how_to_cut_from_code(visit: Visit) -> Str {
+  if not has_approved_trim(visit) {
+    "Type BARGAIN to start again, and CUT it before you say YES."
+  } else if visit.can_trim() {
+    "Type TRIM to start again, and CUT it before you say YES."
+  } else {
+    "To lose it, SAY your message again."
   }
 }
 

@@ -180,7 +180,7 @@ fn hear_bargain(message: Str) -> List<Text> {
 
 fn expect_same_treatment(plain: Str, marked: Str) {
   expect hear_bargain(marked) == hear_bargain(plain)
-  for keyword in ["to", "no", "book"] {
+  for keyword in ["to", "no", "cut", "book"] {
     expect command.parse("{keyword} {marked}") == command.parse("{keyword} {plain}")
   }
 }

@@ -22,6 +22,7 @@ pub fn parse(line: Str) -> Command fails Mistake {
   match keyword[..] {
     "TO" => :request(:address(parse_some_words(rest, :no_address)))
     "SAY" => :request(:message(parse_some_words(rest, :no_message)))
+    "CUT" => :request(:cut(parse_some_words(rest, :unknown_command)))
     "QUOTE" if rest.is_empty() => :request(:quote)
     "BARGAIN" if rest.is_empty() => :request(:bargain)
     "TRIM" if rest.is_empty() => :request(:trim)
@@ -56,6 +57,8 @@ expect parse("no badger, amber") == :request(:decline(["BADGER", "AMBER"]))
 expect parse("yes badger") fails :unknown_command
 expect parse(" Trim ") == :request(:trim)
 expect parse("trim it") fails :unknown_command
+expect parse("cut 'night', lunch--after") == :request(:cut(["NIGHT", "LUNCH", "AFTER"]))
+expect parse(each("cut", "CUT ...", "cut -- ''")) fails :unknown_command
 expect parse("to") fails :no_address
 expect parse("say ...") fails :no_message
 expect parse("send money") fails :unknown_command

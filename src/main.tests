@@ -447,6 +447,193 @@ test "TRIM asks for what's missing from the form" with scenarios {
   })
 }
 
+fn expect_quote(reply: Str, wording: Str, pence: Int, left_out: Str = "") {
+  expect model.field(reply, "Message") == wording and reply.contains("comes to {pence}d,")
+  if left_out.is_empty() {
+    expect not reply.contains("Left out")
+  } else {
+    expect model.field(reply, "Left out") == left_out
+  }
+}
+
+fn expect_not_written(reply: Str, word: Str) {
+  expect reply == "{word} isn't one of the words that you wrote in your message."
+}
+
+const good_luck: Str = "Good luck with your exam tomorrow, we are all thinking of you"
+
+test "a cut keeps the approved code words, and isn't read or billed" with scenarios {
+  with_server(() => {
+    _ = write_to_aunt("ann", good_luck)
+    _ = ask("ann", "BARGAIN")
+    expect ask("ann", "YES").contains("comes to 27d,")
+    expect ask("ann", "CUT tomorrow, all") == """
+        To:       AUNT MAY LEEDS
+        Message:  GOOD LUCK WITH YOUR EXAM JETTY THINKING OF YOU
+      I count 3 words in the address and 9 in the message.
+      With handling, that comes to 23d, and you have 24d.
+      Type SEND to send it.
+      """
+
+    telegram = ask("ann", "SEND")
+    expect model.field(telegram, "Reading") == "GOOD LUCK WITH YOUR EXAM WE ARE THINKING OF YOU"
+    expect not ["Left out", "TOMORROW", " ALL "].any(text => telegram.contains(text))
+    expect telegram.contains("You have 1d left.")
+  })
+}
+
+test "CUT takes whole words out of the message, wherever they stand" with scenarios {
+  with_server(() => {
+    message = "Sorry I forgot to call you last night but I will ring on Sunday after lunch"
+    expect write_to_aunt("ann", message).contains("comes to 37d,")
+    expect_quote(
+      ask("ann", "cut i"),
+      "SORRY FORGOT TO CALL YOU LAST NIGHT BUT WILL RING ON SUNDAY AFTER LUNCH",
+      33,
+    )
+    quote = ask("ann", "CUT lunch after")
+    expect_quote(quote, "SORRY FORGOT TO CALL YOU LAST NIGHT BUT WILL RING ON SUNDAY", 29)
+    expect_not_written(ask("ann", "CUT night lunch sun"), "LUNCH")
+    expect_not_written(ask("ann", "CUT sun"), "SUN")
+    expect_not_written(ask("ann", "CUT leeds"), "LEEDS")
+    expect ask("ann", "QUOTE") == quote
+  })
+}
+
+test "a word that's cut stays in the address, and may be named twice" with scenarios {
+  with_server(() => {
+    _ = write_to_aunt("ann", "May I come in May")
+    quote = ask("ann", "CUT may 'May'")
+    expect_quote(quote, "I COME IN", 11)
+    expect model.field(quote, "To") == "AUNT MAY LEEDS"
+  })
+}
+
+test "a cut keeps an approved trim, and BARGAIN doesn't bring its words back" with scenarios {
+  with_server(() => {
+    _ = write_to_aunt("ann", dear_dad)
+    _ = ask("ann", "TRIM")
+    expect ask("ann", "YES").contains("comes to 23d,")
+    wording = "DEAR DAD MUSEUM GREAT JASMINE SENT A TELEGRAM"
+    expect_quote(ask("ann", "CUT real"), wording, 21, left_out: "THE IS AND")
+    expect_quote(ask("ann", "CUT and"), wording, 21, left_out: "THE IS")
+    offer = ask("ann", "BARGAIN")
+    expect_offer(offer, "DEAR DAD THE MUSEUM IS GREAT JASMINE SENT A TELEGRAM", 25)
+    expect offer.contains("in place of 27d")
+    expect_trim(ask("ann", "TRIM"), "THE", "DEAR DAD MUSEUM IS GREAT JASMINE SENT A TELEGRAM", 23)
+  })
+}
+
+test "a phrase still matches when the word that was left out of it is cut" with scenarios {
+  with_allowance(7, () => {
+    write_to_mum("ann", "Send the money at once", "SEND THE MONEY AT ONCE", 13)
+    for line in ["TRIM", "YES"] { _ = ask("ann", line) }
+    expect_quote(ask("ann", "CUT the"), "BARLEY", 5)
+  })
+}
+
+test "a cut ends an open offer, unless it's refused, and adds no code word" with scenarios {
+  with_server(() => {
+    _ = write_to_aunt("ann", "Send the money at once")
+    offer = ask("ann", "BARGAIN")
+    expect_offer(offer, "SEND THE MONEY DAHLIA", 13)
+    expect_not_written(ask("ann", "CUT dahlia"), "DAHLIA")
+    expect ask("ann", "QUOTE") == offer
+    expect_quote(ask("ann", "CUT the"), "SEND MONEY AT ONCE", 13)
+    expect ask("ann", "YES").starts_with("I have no suggestion waiting.")
+    expect_offer(ask("ann", "BARGAIN"), "BARLEY", 7)
+  })
+}
+
+test "CUT takes a word's inverted commas too, and has to leave a word" with scenarios {
+  with_server(() => {
+    expect write_to_aunt("ann", "Feed the badger").contains("comes to 13d,")
+    expect_quote(ask("ann", "CUT badger"), "FEED THE", 9)
+    expect ask("ann", "CUT feed the") == "That would leave no word to send."
+    for line in ["CUT", "CUT ..."] { expect ask("ann", line).starts_with("I beg your pardon?") }
+  })
+}
+
+test "words that a trim leaves out don't count as left to send" with scenarios {
+  with_allowance(5, () => {
+    write_to_mum("ann", "It is so", "IT IS SO", 9)
+    _ = ask("ann", "TRIM")
+    expect_quote(ask("ann", "YES"), "SO", 5, left_out: "IT IS")
+    expect ask("ann", "CUT so") == "That would leave no word to send."
+    telegram = ask("ann", "SEND")
+    expect model.field(telegram, "Reading") == "SO" and telegram.contains("You have 0d left.")
+  })
+}
+
+test "CUT asks for what's missing from the form" with scenarios {
+  with_server(() => {
+    for visitor in ["ann", "bo"] { arrive(visitor) }
+    expect ask("ann", "CUT hello").starts_with("Who is it for?")
+    _ = ask("ann", "SAY Hello there Mum")
+    expect ask("ann", "CUT there").starts_with("Who is it for?")
+    expect_not_written(ask("ann", "CUT there"), "THERE")
+    expect_quote(ask("ann", "TO Mum"), "HELLO MUM", 7)
+    _ = ask("bo", "TO Mum")
+    expect ask("bo", "CUT mum").starts_with("What's the message?")
+  })
+}
+
+test "CUT tells a visitor's own word from the same word as code" with scenarios {
+  with_server(() => {
+    _ = write_to_aunt("ann", "Badger, send money")
+    _ = ask("ann", "BARGAIN")
+    expect_quote(ask("ann", "YES"), `"BADGER" BADGER`, 11)
+    expect_quote(ask("ann", "CUT badger"), "BADGER", 7)
+    expect_not_written(ask("ann", "CUT badger"), "BADGER")
+    expect ask("ann", "CUT send money") == "That would leave no word to send."
+  })
+}
+
+test "a word in an approved code word can't be cut until bargaining starts again" with scenarios {
+  with_server(() => {
+    _ = write_to_aunt("ann", good_luck)
+    _ = ask("ann", "BARGAIN")
+    quote = ask("ann", "YES")
+    for line in ["CUT we", "CUT we are", "CUT all we"] {
+      expect ask("ann", line) == """
+        WE is part of JETTY, a code word that you approved.
+        Type BARGAIN to start again, and CUT it before you say YES.
+        """
+    }
+
+    expect_not_written(ask("ann", "CUT we jetty"), "JETTY")
+    expect ask("ann", "QUOTE") == quote
+    _ = ask("ann", "BARGAIN")
+    expect_quote(
+      ask("ann", "CUT we are all"),
+      "GOOD LUCK WITH YOUR EXAM TOMORROW THINKING OF YOU",
+      23,
+    )
+  })
+}
+
+test "a cut that's refused doesn't suggest BARGAIN while an approved trim stands" with scenarios {
+  with_server(() => {
+    _ = write_to_aunt("ann", dear_dad)
+    for line in ["TRIM", "YES", "TO {"May ".repeat(15)}"] { _ = ask("ann", line) }
+    expect ask("ann", "CUT have").ends_with("approved.\nTo lose it, SAY your message again.")
+    _ = ask("ann", "TO Aunt May, Leeds")
+    expect ask("ann", "CUT have")
+      .ends_with("approved.\nType TRIM to start again, and CUT it before you say YES.")
+    _ = ask("ann", "TRIM")
+    expect ask("ann", "CUT have").contains("GREAT AND I SENT")
+  })
+}
+
+test "a message that's cut to 100 words can be trimmed" with scenarios {
+  with_server(() => {
+    _ = write_to_aunt("ann", "the ".repeat(100) + "end")
+    expect ask("ann", "TRIM") == "I can't trim a message of more than 100 words."
+    _ = ask("ann", "CUT end")
+    expect_trim(ask("ann", "TRIM"), "THE ".repeat(91).trim(), "THE ".repeat(9).trim(), 23)
+  })
+}
+
 test "visitors who type at once each have their own form and purse" with scenarios {
   with_server(() => {
     replies = simulate(only: [], () => tasks.map_index(3, i => {
@@ -752,6 +939,9 @@ test "a line that isn't a request leaves the form, the offer and the purse alone
     "yes please",
     "bargain hard",
     "trim it",
+    "cut",
+    "cut ...",
+    "cut money é",
     "to",
     "to José",
     "say ...",

@@ -64,6 +64,7 @@ pub fn Visit.new(book: Book, allowance: Size) -> Visit {
 pub type Request =
   | address(List<Text>)
   | message(List<Text>)
+  | cut(List<Text>)  // these words, wherever they stand in the message
   | quote
   | bargain
   | trim
@@ -90,6 +91,9 @@ pub type Refusal =
   | not_offered(code: Text)
   | no_trim_fits(lowest_price: Int)
   | too_long_to_trim
+  | not_in_message(word: Text)
+  | nothing_left
+  | in_approved_code(word: Text, code: Text)
 
 pub data Offer {
   wording: List<WireWord>,
@@ -222,7 +226,7 @@ pub fn Visit.answer(edit self, request: Request) -> Reply {
   claim match request {
     :address(_) | :quote | :reject => @wording == old @wording and @left_out == old @left_out
     :send => result is :sent(_) or (@wording == old @wording and @left_out == old @left_out)
-    :message(_) | :bargain | :trim | :approve | :decline(_) => true
+    :message(_) | :cut(_) | :bargain | :trim | :approve | :decline(_) => true
   }
 
   // An open offer outlasts QUOTE and a new address, so YES approves the wording that they saw.
@@ -291,6 +295,7 @@ pub fn Visit.answer(edit self, request: Request) -> Reply {
       @left_out = []
       @review()
     }
+    :cut(words) => if @message.is_empty() { @review() } else { @cut(words) }
     :quote => @review()
     :bargain => if @blank() is some(blank) { :wanted(blank) } else { @bargain(Set()) }
     :trim => if @blank() is some(blank) { :wanted(blank) } else { @trim(Strikes {}) }
@@ -311,6 +316,9 @@ spec fn Visit.has_reason_to_refuse(self, request: Request) -> Bool {
     :address(_) | :message(_) | :quote | :bargain => false
     :trim =>
       @blank() is none and (@message.size > trim.max_words or not @has_trim_that_fits(Strikes {}))
+    :cut(words) => @message.size > 0
+      and (@would_leave_nothing(words)
+        or any word in words { not @message.has(word) or @is_in_code(word) })
     :approve | :reject => @offer is none
     :decline(words) => {
       offer = @offer else return true
@@ -335,7 +343,24 @@ spec fn Visit.is_true_reason(self, request: Request, refusal: Refusal) -> Bool {
       else => false
     }
     :too_long_to_trim => request is :trim and @message.size > trim.max_words
+    :not_in_message(word) =>
+      request is :cut(words) and words.first_where(named => not @message.has(named)) == word
+    :nothing_left => request is :cut(words) and @would_leave_nothing(words)
+    :in_approved_code(word, code) => request is :cut(words)
+      and words.has(word)
+      and any sent in @wording {
+        sent.text == code and @book.is_code(sent) and @book.meaning(sent).has(word)
+      }
   }
+}
+
+spec fn Visit.would_leave_nothing(self, cut: [Text]) -> Bool {
+  every word in @book.reading(@wording) { cut.has(word) }
+}
+
+// Whether a code word on the form stands for `word`.
+spec fn Visit.is_in_code(self, word: Text) -> Bool {
+  any sent in @wording { @book.is_code(sent) and @book.meaning(sent).has(word) }
 }
 
 // Whether the open offer uses `word` as a code word, or leaves it out.
@@ -486,6 +511,29 @@ fn Visit.decline(edit self, words: [Text]) -> Reply {
 
   if offer.left_out.is_empty() { return @bargain(offer.strikes.declined.union(Set.of(words))) }
   @trim(offer.strikes_with(@book, words))
+}
+
+fn Visit.cut(edit self, words: [Text]) -> Reply {
+  if words.first_where(word => not @message.has(word)) is some(missing) {
+    return :refused(:not_in_message(missing))
+  }
+
+  if @book.expand(@wording).all(word => words.has(word)) { return :refused(:nothing_left) }
+
+  // An approved code word has to stay, and it can't be sent without all of its phrase.
+  for sent in @wording {
+    if @book.is_code(sent)
+        and @book.phrases[sent.text].first_where(word => words.has(word)) is some(named) {
+      return :refused(:in_approved_code(named, sent.text))
+    }
+  }
+
+  @quoted = none
+  @offer = none
+  @message = @message.filter(word => not words.has(word))
+  @wording = @wording.filter(word => @book.is_code(word) or not words.has(word.text))
+  @left_out = @left_out.filter(word => not words.has(word))
+  @review()
 }
 
 fn Visit.send(edit self) -> Reply {
