@@ -20,6 +20,7 @@ pub fn greeting(allowance: Size) -> Text {
 pub const help: Str = """
   TO address     say who the telegram is for
   SAY message    write your message, or write it again
+  CUT words      take those words out of your message
   BARGAIN        let me shorten it with the merchant's phrase book
   TRIM           let me leave out small words too, to fit your purse
   YES or NO      approve my suggestion, or keep your own words
@@ -121,7 +122,7 @@ fn advise(quote: Quote, visit: Visit, can_bargain: Bool) -> Text {
   } else if visit.can_trim() {
     "{short}. Type TRIM and I'll see which small words we can spare."
   } else {
-    "{short}, I'm afraid. SAY it in fewer words."
+    "{short}, I'm afraid. CUT a word out, or SAY it in fewer words."
   }
 }
 

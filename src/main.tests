@@ -96,7 +96,8 @@ test "a telegram that's over budget stays on the counter" with scenarios {
     _ = ask("ann", "to May")
     expect ask("ann", "say hello there").contains("You're 1d short")
     expect ask("ann", "send") == "No credit, I'm afraid. That costs 7d, and you have 6d."
-    expect ask("ann", "bargain").ends_with("You're 1d short, I'm afraid. SAY it in fewer words.")
+    expect ask("ann", "bargain")
+      .ends_with("You're 1d short, I'm afraid. CUT a word out, or SAY it in fewer words.")
     expect ask("ann", "say café").starts_with("The wire has no accents")
     expect ask("ann", "quote").contains("Message:  HELLO THERE")
     expect ask("ann", "say hello").contains("comes to 5d, and you have 6d")
@@ -466,7 +467,8 @@ test "a cut keeps the approved code words, and isn't read or billed" with scenar
   with_server(() => {
     _ = write_to_aunt("ann", good_luck)
     _ = ask("ann", "BARGAIN")
-    expect ask("ann", "YES").contains("comes to 27d,")
+    quote = ask("ann", "YES")
+    expect quote.contains("comes to 27d,") and quote.contains("CUT a word out")
     expect ask("ann", "CUT tomorrow, all") == """
         To:       AUNT MAY LEEDS
         Message:  GOOD LUCK WITH YOUR EXAM JETTY THINKING OF YOU
@@ -656,6 +658,7 @@ test "the clerk puts up with slips, and BYE ends the visit" with scenarios {
     expect ask("ann", "x".repeat(2001)) == "That won't fit on the form. Something shorter, please."
     help = ask("ann", "help")
     expect help.contains("leave the counter") and help.contains("\nTRIM ")
+    expect help.contains("\nCUT words ")
 
     reply = write_bytes("ann", "bye\nhelp\n", 1s)
     expect reply.bytes() == "Good day to you. Next, please!\r\n"

@@ -237,6 +237,7 @@ fn Model.expect_quote(self, reply: Str) {
   expect reply.contains("BARGAIN") == (can_bargain and has_room)
   expect reply.contains("TRIM") == can_trim
   expect reply.contains("fewer words") == (must_cut and not can_trim)
+  expect reply.contains("CUT") == (must_cut and not can_trim)
 }
 
 fn Model.left_out_line(self) -> Text {
