@@ -96,6 +96,30 @@ test "what a visitor reads keeps the rules" (allowance: u8, attempts: List<Attem
   }
 }
 
+test "a word that's been cut is never read or billed" (
+  message: Pieces,
+  steps: List<(Keystroke, u8)>,
+) {
+  var visit = Visit.new(book.merchants, 1000)
+  var meant = message.flat_map(piece => piece.reading.words().map(word => copy word))
+  _ = type_line(edit visit, "say {message.map(piece => piece.typed).join(" ")}")
+  for (keystroke, pick) in steps {
+    if keystroke is not :send { _ = type_line(edit visit, keystroke.line) }
+    named = copy meant[Int(pick) % meant.size]
+    speech = type_line(edit visit, "cut {named}")
+    if speech.contains("that comes to") or speech.starts_with("Who is it for?") {
+      meant.retain(word => word != named)
+    }
+  }
+
+  for line in ["to May", "yes"] { _ = type_line(edit visit, line) }
+  telegram = type_line(edit visit, "send")
+  billed =
+    telegram.lines().filter_map(line => (try line.strip_prefix("  Message   ")).words().first())
+  expect decode(billed.map(word => copy word), book_page(book.merchants, [])) == meant.join(" ")
+  expect words_between(telegram, "Reading:", "\n--") == meant
+}
+
 // Does just what the clerk says, a word at a time, and returns whether a telegram was sent.
 fn follow_advice(allowance: Size, take address: List<Text>, take message: List<Text>) -> Bool {
   var visit = Visit.new(book.merchants, allowance)

@@ -815,7 +815,19 @@ table Piece  | text: Str {
 }
 
 type Pieces = List<Piece> where 1 <= it.size <= 4
-type Action = to(Address) | say(Pieces) | bargain | trim | yes | no | strike(u8, u8?) | quote | send
+
+type Action =
+  | to(Address)
+  | say(Pieces)
+  | cut(u8, u8?)
+  | bargain
+  | trim
+  | yes
+  | no
+  | strike(u8, u8?)
+  | quote
+  | send
+
 type Actions = List<Action> where it.size <= 6
 
 // A visitor writes a message, bargains, does as they like, and then tries to send it.
@@ -825,9 +837,14 @@ type Turns = List<Turn> where 1 <= it.size <= 5
 fn line_for(action: Action, expected: Model) -> Text {
   // A strike picks from the code words on offer, the words left out, and one that's never either.
   codes = expected.offered_codes() + expected.left_out() + ["ATLAS"]
+
+  // A cut picks from the message, and two words that may be code or part of the address.
+  words = expected.message + ["BADGER", "MAY"]
   match action {
     :to(address) => "TO {address.text}"
     :say(pieces) => "SAY {pieces.map(piece => piece.text).join(" ")}"
+    :cut(one, none) => "CUT {words[Int(one) % words.size]}"
+    :cut(one, some(other)) => "CUT {words[Int(one) % words.size]} {words[Int(other) % words.size]}"
     :bargain => "BARGAIN"
     :trim => "TRIM"
     :yes => "YES"
@@ -912,6 +929,39 @@ test "the server agrees with the model on any three commands after a trim" with 
         }
 
         for line in ["QUOTE", "SEND"] { play("ann", edit expected, line) }
+        scenarios.close("ann")
+      }
+    }
+  })
+}
+
+// The trim is BADGER "BADGER" I GO JACKDAW, so I is left out, sent plainly and sent in code.
+test "the server agrees with the model on any three commands around a cut" with scenarios {
+  commands = [
+    "CUT THE",
+    "CUT GO THE",
+    "CUT BADGER",
+    "CUT I",
+    "CUT MONEY",
+    "CUT SEND MONEY BADGER I GO AM",
+    "BARGAIN",
+    "TRIM",
+    "YES",
+  ]
+  first = each(commands)
+  is_approved = each(true, false)
+  with_allowance(15, () => {
+    for second in commands {
+      for third in commands {
+        var expected = Model { purse: 15 }
+        arrive("ann")
+        for line in ["TO GO", "SAY SEND THE MONEY BADGER I I GO I AM", "TRIM"] {
+          play("ann", edit expected, line)
+        }
+
+        expect expected.left_out() == ["THE", "I"]
+        if is_approved { play("ann", edit expected, "YES") }
+        for line in [first, second, third, "QUOTE", "SEND"] { play("ann", edit expected, line) }
         scenarios.close("ann")
       }
     }

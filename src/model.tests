@@ -97,6 +97,7 @@ pub fn Model.hear(edit self, line: Str, speech: Str) {
       @offer = none
       @gaps = []
     }
+    "CUT" => if not @message.is_empty() and not @cut(rest, reply) { return }
     "BARGAIN" => if @is_filled_in() { @bargain([], reply) }
     "TRIM" => if @is_filled_in() and not @trim([], speech) { return }
     "YES" => @wording = @offer.take() else panic("no offer")
@@ -194,6 +195,49 @@ fn Model.trim(edit self, take declined: List<Text>, speech: Str) -> Bool {
   true
 }
 
+// Returns false if the clerk has to refuse.
+fn Model.cut(edit self, named: [Text], reply: Str) -> Bool {
+  if named.first_where(word => not @message.has(word)) is some(wrong) {
+    expect reply == "{wrong} isn't one of the words that you wrote in your message."
+    return false
+  }
+
+  // Writes the message again as if those words were never typed. An open trim isn't kept.
+  var message = List<Text>(), gaps = List<Int>()
+  for at, word in @message {
+    if named.has(word) { continue }
+    if @offer is none and @gaps.has(at) { gaps.push(message.size) }
+    message.push(word)
+  }
+
+  if gaps.size == message.size {
+    expect reply == "That would leave no word to send."
+    return false
+  }
+
+  reasons = @wording.flat_map(
+    code => (phrase_for(code) else [])
+      .filter(word => named.has(word))
+      .map(word => "{word} is part of {code}, a code word that you approved.")
+  )
+  if not reasons.is_empty() {
+    expect reasons.any(reason => reply.starts_with(reason))
+    expect reply.contains("BARGAIN") == @gaps.is_empty()
+    expect reply.contains("TRIM") == (not @gaps.is_empty() and @can_trim())
+    return false
+  }
+
+  @wording = @wording.filter(word => not plainly(named).has(word))
+  @message = message
+  @gaps = gaps
+  @offer = none
+  true
+}
+
+fn Model.can_trim(self) -> Bool {
+  @message.size <= 100 and @trims([]).any(trim => trim.1 <= @purse)
+}
+
 fn Model.expect_standing(self, reply: Str) {
   if @address.is_empty() {
     expect reply.starts_with("Who is it for?")
@@ -233,7 +277,7 @@ fn Model.expect_quote(self, reply: Str) {
     and not @wording.any(word => is_code(word))
   has_room = @price(["WORD"]) <= @purse
   must_cut = price > @purse and has_room and not can_bargain
-  can_trim = must_cut and @message.size <= 100 and @trims([]).any(trim => trim.1 <= @purse)
+  can_trim = must_cut and @can_trim()
   expect reply.contains("BARGAIN") == (can_bargain and has_room)
   expect reply.contains("TRIM") == can_trim
   expect reply.contains("fewer words") == (must_cut and not can_trim)
