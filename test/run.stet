@@ -68,6 +68,17 @@ fn main() {
   all_ask(visitors, "SAY{" a".repeat(998)}", "comes to 2264d")
   all_ask(visitors, "TRIM", "more than 100 words")
 
+  // The longest cuts, of a word that's last in the message and then of nearly all the rest.
+  all_ask(visitors, "SAY I am{" a".repeat(995)} b", "comes to 2264d")
+  all_ask(visitors, "BARGAIN", "2262d in place of 2264d")
+  all_ask(visitors, "YES", "CUT a word out")
+  all_ask(visitors, "CUT{" b".repeat(997)} c", "C isn't one of the words")
+  all_ask(visitors, "CUT{" b".repeat(997)} i", "I is part of JACKDAW")
+  all_ask(visitors, "CUT{" b".repeat(994)} a i am", "no word to send")
+  all_ask(visitors, "CUT{" b".repeat(998)}", "comes to 2260d")
+  all_ask(visitors, "CUT{" a".repeat(998)}", "comes to 270d")
+  all_ask(visitors, "SEND", "You have 8d left")
+
   // On Windows, :term is a kill.
   stopped = exec.stop(server, :term, 10s)
   if stopped is not :exited(0) and Process.system() is not :windows {
