@@ -514,25 +514,27 @@ fn Visit.decline(edit self, words: [Text]) -> Reply {
 }
 
 fn Visit.cut(edit self, words: [Text]) -> Reply {
-  if words.first_where(word => not @message.has(word)) is some(missing) {
+  written = Set.of(@message)
+  if words.first_where(word => not written.has(word)) is some(missing) {
     return :refused(:not_in_message(missing))
   }
 
-  if @book.expand(@wording).all(word => words.has(word)) { return :refused(:nothing_left) }
+  named = Set.of(words)
+  if @book.expand(@wording).all(word => named.has(word)) { return :refused(:nothing_left) }
 
   // An approved code word has to stay, and it can't be sent without all of its phrase.
   for sent in @wording {
     if @book.is_code(sent)
-        and @book.phrases[sent.text].first_where(word => words.has(word)) is some(named) {
-      return :refused(:in_approved_code(named, sent.text))
+        and @book.phrases[sent.text].first_where(word => named.has(word)) is some(coded) {
+      return :refused(:in_approved_code(coded, sent.text))
     }
   }
 
   @quoted = none
   @offer = none
-  @message = @message.filter(word => not words.has(word))
-  @wording = @wording.filter(word => @book.is_code(word) or not words.has(word.text))
-  @left_out = @left_out.filter(word => not words.has(word))
+  @message = @message.filter(word => not named.has(word))
+  @wording = @wording.filter(word => @book.is_code(word) or not named.has(word.text))
+  @left_out = @left_out.filter(word => not named.has(word))
   @review()
 }
 
