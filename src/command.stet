@@ -15,6 +15,9 @@ pub fn parse(line: Str) -> Command fails Mistake {
   // A strike with no word would have the clerk bargain again.
   claim if succeeds and result is :request(:decline(codes)) { codes.size > 0 }
 
+  // A cut with no word would end the offer.
+  claim if succeeds and result is :request(:cut(named)) { named.size > 0 }
+
   trimmed = line.trim()
   keyword_size = trimmed.bytes.find_where(byte => byte.is_space()) else trimmed.size
   keyword = trimmed[..keyword_size].upper_ascii()

@@ -44,6 +44,9 @@ pub spec fn may_go(strikes: Strikes, word: Text) -> Bool {
 pub spec fn is_split(message: [Text], staying: [Text], left_out: [Text]) -> Bool {
   claim if result { staying.size + left_out.size == message.size }
   claim if left_out.is_empty() { result == (staying == message) }
+  claim if result {
+    every word in staying { message.has(word) }
+  }
 
   last = message.last() else return staying.is_empty() and left_out.is_empty()
   rest = message[..message.size - 1]

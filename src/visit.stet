@@ -6,6 +6,8 @@ import ./tariff { Item, Quote }
 import ./trim { Outcome, Strikes, Trim }
 import ./wire { WireWord }
 
+part proofs/visit
+
 // It's unique, so that nobody can keep a copy with a fuller purse.
 pub unique type Visit {
   pub readonly book: read Book,
@@ -203,6 +205,8 @@ pub fn Visit.answer(edit self, request: Request) -> Reply {
   claim match request {
     :address(words) => @address == words and @message == old @message
     :message(words) => @message == words and @address == old @address
+    :cut(words) if result is not :refused(_) =>
+      @message == without(old @message, words) and @address == old @address
     :send if result is :sent(_) => @address.is_empty() and @message.is_empty()
     else => @address == old @address and @message == old @message
   }
@@ -210,6 +214,8 @@ pub fn Visit.answer(edit self, request: Request) -> Reply {
   // Code words only get onto the form when the visitor approves the offer that has them.
   claim if request is :approve and old @offer is some(offer) {
     @wording == offer.wording and result is :quote(quote) and quote.pence == offer.price
+  } else if request is :cut(words) and result is not :refused(_) {
+    @wording == wording_without(@book, old @wording, words)
   } else {
     @wording == old @wording or every word in @wording { not @book.is_code(word) }
   }
@@ -217,16 +223,34 @@ pub fn Visit.answer(edit self, request: Request) -> Reply {
   // The same goes for leaving words out.
   claim if request is :approve and old @offer is some(offer) {
     @left_out == offer.left_out
+  } else if request is :cut(words) and result is not :refused(_) {
+    @left_out == without(old @left_out, words)
   } else {
     @left_out.is_empty() or (@left_out == old @left_out and @wording == old @wording)
   }
 
   // What they approved stays on the form until they write a new message, bargain or trim again, or
-  // send it.
+  // send it. A cut only changes its plain words.
   claim match request {
     :address(_) | :quote | :reject => @wording == old @wording and @left_out == old @left_out
     :send => result is :sent(_) or (@wording == old @wording and @left_out == old @left_out)
-    :message(_) | :cut(_) | :bargain | :trim | :approve | :decline(_) => true
+    :cut(_) => code_in(@book, @wording) == code_in(@book, old @wording)
+    :message(_) | :bargain | :trim | :approve | :decline(_) => true
+  }
+
+  // A cut loses no word that they didn't name, and never makes the form dearer.
+  claim if request is :cut(words) {
+    (every word in old @message { words.has(word) or @message.has(word) })
+      and tariff.wording_price(@wording) <= tariff.wording_price(old @wording)
+  }
+
+  // A word that's cut is gone from the message, and they're only billed for words that are in it.
+  claim if request is :cut(words) and result is not :refused(_) {
+    every word in words { not @message.has(word) and not @left_out.has(word) }
+  }
+
+  claim if result is :sent(receipt) {
+    every word in @book.reading(receipt.wording) { (old @message).has(word) }
   }
 
   // An open offer outlasts QUOTE and a new address, so YES approves the wording that they saw.
@@ -247,6 +271,11 @@ pub fn Visit.answer(edit self, request: Request) -> Reply {
 
   // A new message or a NO ends the offer.
   claim if request is :message(_) | :reject { @offer is none }
+
+  // So does a cut, which gets a new quote unless something is missing from the form.
+  claim if request is :cut(_) and result is not :refused(_) {
+    @offer is none and result is :quote(_) | :wanted(_)
+  }
 
   // Bargaining starts with the whole book, and only leaves out what the visitor declines. If
   // there's no offer to make, their own words are the cheapest.
@@ -352,6 +381,16 @@ spec fn Visit.is_true_reason(self, request: Request, refusal: Refusal) -> Bool {
         sent.text == code and @book.is_code(sent) and @book.meaning(sent).has(word)
       }
   }
+}
+
+spec fn without(words: [Text], cut: [Text]) -> [Text] { words.filter(word => not cut.has(word)) }
+
+spec fn wording_without(book: Book, wording: [WireWord], cut: [Text]) -> [WireWord] {
+  wording.filter(word => book.is_code(word) or not cut.has(word.text))
+}
+
+spec fn code_in(book: Book, wording: [WireWord]) -> [WireWord] {
+  wording.filter(word => book.is_code(word))
 }
 
 spec fn Visit.would_leave_nothing(self, cut: [Text]) -> Bool {
@@ -530,6 +569,9 @@ fn Visit.cut(edit self, words: [Text]) -> Reply {
     }
   }
 
+  proof cutting_plain_words_cuts_the_reading(@book, @wording, words)
+  proof cutting_keeps_the_code(@book, @wording, words)
+  proof cutting_keeps_the_split(@message, @book.reading(@wording), @left_out, words)
   @quoted = none
   @offer = none
   @message = @message.filter(word => not named.has(word))
