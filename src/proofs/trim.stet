@@ -243,6 +243,8 @@ proof fn nothing_beats_the_joins(
     the_last_phrase_matches(strikes, words, book.reading(before), phrase)
     end = match_start(strikes, words, phrase)
     prove is_row(book, strikes, words[..end], rows[end])
+
+    // One of the endings sends that phrase for no more.
     prove has_ending_for(strikes, words, lasts, phrase, word_price(word))
   } else {
     // The last word is left out, so the same wording does for the words before it.

@@ -9,12 +9,9 @@ proof fn cutting_keeps_the_split(message: [Text], staying: [Text], left_out: [Te
 
   if message.last() is some(last) {
     rest = message[..message.size - 1]
-    prove message == rest + [last]
     if staying.last() == last and trim.is_split(rest, staying[..staying.size - 1], left_out) {
-      prove staying == staying[..staying.size - 1] + [last]
       cutting_keeps_the_split(rest, staying[..staying.size - 1], left_out, cut)
     } else {
-      prove left_out == left_out[..left_out.size - 1] + [last]
       cutting_keeps_the_split(rest, staying, left_out[..left_out.size - 1], cut)
     }
   }
@@ -43,7 +40,6 @@ proof fn cutting_keeps_the_code(book: Book, wording: [WireWord], cut: [Text]) {
 
   if wording.last() is some(last) {
     rest = wording[..wording.size - 1]
-    prove wording == rest + [last]
     cutting_keeps_the_code(book, rest, cut)
   }
 }

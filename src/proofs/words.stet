@@ -37,7 +37,9 @@ proof fn trimming_keeps_letters(word: [u8]) {
   start = word[..end].skip(0, loose_marks)
   letters_of_parts(word, start, end)
 
-  // Only marks come off, at either end.
+  // Only marks come off the start.
   marks_have_no_letters(word[..start])
+
+  // The same goes for the end.
   marks_have_no_letters(word[end..])
 }
