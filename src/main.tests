@@ -636,6 +636,38 @@ test "a message that's cut to 100 words can be trimmed" with scenarios {
   })
 }
 
+test "an abbreviation is charged as one word, and a trim leaves it whole" with scenarios {
+  with_allowance(21, () => {
+    quote = write_to_aunt("ann", "Arriving 9 a.m. Sunday with Jo from the U.S.A.")
+    expect_quote(quote, "ARRIVING 9 A.M SUNDAY WITH JO FROM THE U.S.A", 23)
+    trimmed = "ARRIVING 9 A.M SUNDAY WITH JO FROM U.S.A"
+    expect_trim(ask("ann", "TRIM"), "THE", trimmed, 21)
+    _ = ask("ann", "YES")
+    expect model.field(ask("ann", "SEND"), "Reading") == trimmed
+  })
+}
+
+test "CUT tells an abbreviation from its letters" with scenarios {
+  with_server(() => {
+    write_to_mum("ann", "Buy a cat at 9 a.m.", "BUY A CAT AT 9 A.M", 15)
+    expect_not_written(ask("ann", "CUT m"), "M")
+    expect_quote(ask("ann", "CUT a.m."), "BUY A CAT AT 9", 13)
+    _ = ask("ann", "SAY Buy a cat at 9 a.m.")
+    expect_quote(ask("ann", "CUT a"), "BUY CAT AT 9 A.M", 13)
+  })
+}
+
+test "a point only stays between lone letters, in an address too" with scenarios {
+  with_server(() => {
+    arrive("ann")
+    for line in ["TO Mum", "TO J.R.Hartley, U. S. A."] { _ = ask("ann", line) }
+    quote = ask("ann", "SAY I can't.I am out at 9a.m. or 3.30p.m.")
+    expect_quote(quote, "I CAN'T I AM OUT AT 9A.M OR 3.30P.M", 27)
+    expect model.field(quote, "To") == "J.R HARTLEY U S A"
+    expect quote.contains("I count 5 words in the address and 10 in the message.")
+  })
+}
+
 test "visitors who type at once each have their own form and purse" with scenarios {
   with_server(() => {
     replies = simulate(only: [], () => tasks.map_index(3, i => {
