@@ -1,6 +1,7 @@
 // The proofs end at the replies, so this checks the rules again on the text that a visitor reads.
 import ./book
 import ./command
+import ./model
 
 // Pieces of a message, as they're typed and as they should be read. Many make overlapping phrases.
 table Piece  | typed: Str     | reading: Str {
@@ -118,6 +119,43 @@ test "a word that's been cut is never read or billed" (
     telegram.lines().filter_map(line => (try line.strip_prefix("  Message   ")).words().first())
   expect decode(billed.map(word => copy word), book_page(book.merchants, [])) == meant.join(" ")
   expect words_between(telegram, "Reading:", "\n--") == meant
+}
+
+// A and I are small words when they stand alone.
+type Letter = a | i | m
+type Initials = List<Letter> where 1 <= it.size <= 3
+type InitialsMessage = List<Initials> where 1 <= it.size <= 6
+type SmallPurse = Int where 5 <= it <= 15
+
+fn with_points(initials: [Letter]) -> Text {
+  initials.map(letter => letter.name).join(".").upper_ascii()
+}
+
+test "TRIM and CUT take an abbreviation whole, or leave it whole" (
+  purse: SmallPurse,
+  message: InitialsMessage,
+  cuts: List<Initials>,
+) {
+  var visit = Visit.new(book.merchants, purse), meant = message.map(word => with_points(word))
+  for line in ["to May", "say {meant.join(". ")}.", "trim", "yes"] {
+    _ = type_line(edit visit, line)
+  }
+
+  for initials in cuts {
+    named = with_points(initials)
+    speech = type_line(edit visit, "cut {named}.")
+    if speech.contains("that comes to") { meant.retain(word => word != named) }
+  }
+
+  quote = type_line(edit visit, "quote")
+  sent = words_in(quote, "Message")
+  left_out = words_in(quote, "Left out")
+  expect (sent + left_out).sorted() == meant.sorted()
+  expect left_out.all(word => word.size == 1)
+}
+
+fn words_in(speech: Str, label: Str) -> List<Text> {
+  (model.field(speech, label) else "").words().map(word => copy word)
 }
 
 // Does just what the clerk says, a word at a time, and returns whether a telegram was sent.

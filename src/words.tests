@@ -73,6 +73,8 @@ table Sample | typed: Str | sent: Str {
   cents      | "$.05"     | "$.05"
   thousands  | "1,000.50" | "1,000.50"
   time       | "10:30am"  | "10:30AM"
+  initials   | "U.S.A"    | "U.S.A"
+  morning    | "9a.m"     | "9A.M"
 }
 
 table Setting | before: Str | after: Str {
@@ -128,12 +130,14 @@ fn model_words(typed: Str) -> List<Text> {
   while line.contains("---") { line = line.replace("---", "--") }
   line = line.replace("--", " ")
 
+  lone = lone_letters(line)
   var words: List<Text> = [""], is_in_sentence = false, is_after_figure = false
   for at, key in line.bytes {
     is_before_figure = line.get(at + 1) is some('0'..='9')
     is_kept = match key {
       ' ' | ';' | '!' | '?' | '"' | '(' | ')' => false
       ',' | ':' => is_after_figure and is_before_figure
+      '.' if lone.has(at - 1) and lone.has(at + 1) => true
       '.' => is_before_figure and (is_after_figure or not is_in_sentence)
       else => true
     }
@@ -151,6 +155,22 @@ fn model_words(typed: Str) -> List<Text> {
   words
     .filter(word => word.replace("-", "").replace("'", "") != "")
     .map(word => model_trim(word).upper_ascii())
+}
+
+// The positions of the letters that no other touches, even across an apostrophe.
+fn lone_letters(line: Str) -> List<Int> {
+  var groups: List<List<Int>> = []
+  for at, key in line.bytes {
+    if key is not 'a'..='z' | 'A'..='Z' { continue }
+    previous = groups.last()?.last()
+    if previous is some(last) and line[last + 1..at] is "" | "'" {
+      groups[groups.size - 1].push(at)
+    } else {
+      groups.push([at])
+    }
+  }
+
+  groups.filter(group => group.size == 1).map(group => group[0])
 }
 
 fn model_trim(word: Str) -> Text {
@@ -176,6 +196,7 @@ test "every short line is split as the notes say" {
   try_endings("", "a5 '-/&$%.,:;!?\"()", 3)
   try_endings("", "a5 -.,\"", 5)
   try_endings("", "a5'-.", 6)
+  try_endings("", "a'.", 9)
 }
 
 test "longer lines are split as the notes say" (keys: List<u8>) {
