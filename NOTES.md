@@ -26,13 +26,16 @@
     words. I'm only told that none fits when that's true.
 11. CUT takes no word out of my message but those that I name.
 12. I'm never billed for a word that I've cut from my message.
+13. TRIM and CUT never take away part of an abbreviation that README.md's rule keeps whole.
 
 ## Other rules
 - An allowance belongs to one connection. Anyone who connects again gets another, and nothing is saved.
 - Words are sent in capitals, so "my words" ignores case and the punctuation between words.
-- `. , : ; ! ? " ( )` only separate words, but `3.50`, `1,000`, `10:30` and `.5` stay whole.
+- `. , : ; ! ? " ( )` only separate words, but `3.50`, `1,000`, `10:30`, `.5` and `a.m` stay whole.
   `' - / & $ %` are part of a word, and the tariff counts them as letters. These rules apply to a
   message, an address, a strike, a cut and a search of the book.
+- Letters touch across one apostrophe, but not across two, a hyphen or a figure. So `U.S.A's` goes as
+  `U.S A'S`, and `mid-a.m.` and `9a.m.` stay whole.
 - Two or more hyphens together are a dash, which separates words wherever it stands, and is never sent
   or charged for. It takes every hyphen that touches it, so `low---5` is `LOW 5`, with no minus.
 - A word with no figure then loses all the apostrophes and hyphens at its two ends, so those by

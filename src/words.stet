@@ -7,7 +7,7 @@ const signs = ascii_set("'-/&$%")
 // At the end of a word, these may be an inverted comma or a short dash, and would hide a phrase.
 const loose_marks = ascii_set("'-")
 
-// These only separate words, unless they're part of a number.
+// These only separate words, unless they're part of a number or an abbreviation.
 const punctuation = ascii_set(".,:;!?\"()")
 
 // The first character that the wire has no signal for. It's refused, since dropping it could change
@@ -32,9 +32,7 @@ pub fn parse(text: Str) -> List<Text> fails Unsendable {
   for at, byte in text.bytes {
     invariant spelling(spaced) == spelling(text.bytes[..at])
 
-    is_gap =
-      is_part_of_dash(text, at) or (punctuation.has(byte) and not is_part_of_number(text, at))
-    spaced.push(if is_gap { ' ' } else { byte })
+    spaced.push(if is_gap(text, at) { ' ' } else { byte })
   }
 
   capitals = spaced.upper_ascii()
@@ -59,6 +57,12 @@ fn can_be_typed(character: Char) -> Bool {
   byte.is_letter() or byte.is_digit() or byte.is_space() or signs.has(byte) or punctuation.has(byte)
 }
 
+// Whether the byte at `at` is a mark that only separates words.
+fn is_gap(text: [u8], at: Size) -> Bool {
+  if not punctuation.has(text[at]) { return is_part_of_dash(text, at) }
+  not (is_part_of_number(text, at) or is_part_of_abbreviation(text, at))
+}
+
 // Two or more hyphens together are a dash, even beside a figure.
 fn is_part_of_dash(text: [u8], at: Size) -> Bool {
   text[at] == '-' and (text.get(at - 1) is some('-') or text.get(at + 1) is some('-'))
@@ -80,6 +84,20 @@ fn could_end_sentence(text: [u8]) -> Bool {
   last = text.last_where(byte => byte is not '"' | '\'') else return false
   last.is_letter() or last.is_digit() or last is '.' | '!' | '?' | ')' | '%'
 }
+
+// Whether the mark at `at` is a point between two lone letters, as in a.m. but not in Ph.D.
+fn is_part_of_abbreviation(text: [u8], at: Size) -> Bool {
+  text[at] == '.' and is_lone_letter(text, at - 1) and is_lone_letter(text, at + 1)
+}
+
+// Letters touch even across an apostrophe, so the T of can't isn't lone.
+fn is_lone_letter(text: [u8], at: Int) -> Bool {
+  before = if text.get(at - 1) is some('\'') { at - 2 } else { at - 1 }
+  after = if text.get(at + 1) is some('\'') { at + 2 } else { at + 1 }
+  is_letter_at(text, at) and not is_letter_at(text, before) and not is_letter_at(text, after)
+}
+
+fn is_letter_at(text: [u8], at: Int) -> Bool { text.get(at) is some(byte) and byte.is_letter() }
 
 // A word with a figure keeps the marks at its ends, since they matter in -5, 6' and 10/-.
 fn without_loose_marks(word: Str) -> Str {

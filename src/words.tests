@@ -12,6 +12,13 @@ test "a number keeps its meaning" {
   expect parse("No.5 wait...5") == ["NO", "5", "WAIT", "5"]
 }
 
+test "a point stays in its word if it has a lone letter on each side" {
+  expect parse("a.m. U.S.A. 9a.m. J.R.Hartley") == ["A.M", "U.S.A", "9A.M", "J.R", "HARTLEY"]
+  expect parse("'i.e.' x-a.m a.m.5") == ["I.E", "X-A.M", "A.M", "5"]
+  expect parse("Ph.D. can't.I a.I'm") == ["PH", "D", "CAN'T", "I", "A", "I'M"]
+  expect parse("U. S a..m a,m a'.m") == ["U", "S", "A", "M", "A", "M", "A", "M"]
+}
+
 test "a dash separates words wherever it stands, and a single hyphen doesn't" {
   expect parse("--well---to-do--") == ["WELL", "TO-DO"]
   expect parse("-5--6' 10/--- low---5") == ["-5", "6'", "10/", "LOW", "5"]
@@ -114,9 +121,9 @@ test "each character joins two words, separates them, or has the line refused" {
   for code in 0..=255 {
     character = Char(u8(code))
     line = "A{character}B"
-    if "ABCDEFGHIJKLMNOPQRSTUVWXYZ0123456789'-/&$%".contains("{character}") {
+    if "ABCDEFGHIJKLMNOPQRSTUVWXYZ0123456789'-/&$%.".contains("{character}") {
       expect parse(line) == [line] and parse(line.lower_ascii()) == [line]
-    } else if " \t\r\n\u{c}.,:;!?\"()".contains("{character}") {
+    } else if " \t\r\n\u{c},:;!?\"()".contains("{character}") {
       expect parse(line) == ["A", "B"]
     } else if character is not 'a'..='z' {
       expect parse(line) fails Unsendable { character: it } and it == character
