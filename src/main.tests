@@ -668,6 +668,51 @@ test "a point only stays between lone letters, in an address too" with scenarios
   })
 }
 
+fn expect_advice_to_reword(reply: Str) {
+  expect reply.ends_with("d short, I'm afraid. SAY it in fewer or shorter words.")
+  expect not reply.contains("CUT")
+}
+
+test "the clerk only advises a cut if there's a word outside the approved code" with scenarios {
+  with_allowance(6, () => {
+    write_to_mum("ann", "Come home at once, love to all", "COME HOME AT ONCE LOVE TO ALL", 17)
+    _ = ask("ann", "BARGAIN")
+    quote = ask("ann", "YES")
+    expect_quote(quote, "FLAGON FLINT", 7)
+    expect_advice_to_reword(quote)
+    expect ask("ann", "CUT love to all").starts_with("LOVE is part of FLINT,")
+
+    for line in ["SAY Come home at once Jo", "BARGAIN"] { _ = ask("ann", line) }
+    with_jo = ask("ann", "YES")
+    expect_quote(with_jo, "FLAGON JO", 7)
+    expect with_jo.ends_with("1d short, I'm afraid. CUT a word out, or SAY it in fewer words.")
+    expect_quote(ask("ann", "CUT Jo"), "FLAGON", 5)
+  })
+}
+
+test "the clerk doesn't advise cutting the only word" with scenarios {
+  message = each("Unfortunately", "badger", "No no")
+  with_allowance(5, () => {
+    arrive("ann")
+    for line in ["TO Mum", "SAY {message}"] { _ = ask("ann", line) }
+    quote = ask("ann", "BARGAIN")
+    expect quote.contains("comes to 7d,")
+    expect_advice_to_reword(quote)
+  })
+}
+
+test "the clerk doesn't advise cutting a word that's already left out" with scenarios {
+  with_allowance(7, () => {
+    arrive("ann")
+    for line in ["TO Mum", "SAY So come home at once, love to all", "TRIM"] { _ = ask("ann", line) }
+    expect_quote(ask("ann", "YES"), "FLAGON FLINT", 7, left_out: "SO")
+    quote = ask("ann", "TO Aunt May")
+    expect_quote(quote, "FLAGON FLINT", 8, left_out: "SO")
+    expect_advice_to_reword(quote)
+    expect_quote(ask("ann", "CUT so"), "FLAGON FLINT", 8)
+  })
+}
+
 test "visitors who type at once each have their own form and purse" with scenarios {
   with_server(() => {
     replies = simulate(only: [], () => tasks.map_index(3, i => {
