@@ -208,6 +208,41 @@ test "the advice leads to a telegram when there are small words too" {
     == (allowance >= 5)
 }
 
+// The clerk's reply to the last of `lines`, from a new visitor.
+fn last_reply(purse: Size, lines: [Text]) -> Text {
+  var visit = Visit.new(book.merchants, purse), speech = ""
+  for line in lines { speech = type_line(edit visit, line) }
+  speech
+}
+
+// These words may be sent plainly, in inverted commas or in code, be left out, or be several of
+// those.
+const cuttable: List<Text> = ["", "come home", "home", "so", "I am", "I", "badger", "unfortunately"]
+
+test "a cut is advised just when trying each word finds one that lowers the price" {
+  purse = each(5, 7)
+  steps: List<Text> = each(["bargain", "yes", "quote"], ["trim", "yes", "to Aunt May"])
+  first = each(cuttable[1..])
+  for second in cuttable {
+    for third in cuttable {
+      message = "{first} {second} {third}"
+      var lines: List<Text> = ["to May", "say {message}"]
+      for step in steps {
+        lines.push(step)
+        speech = last_reply(purse, lines)
+        if not (speech.contains("CUT") or speech.contains("SAY it")) { continue }
+        price = pence_after(speech, "that comes to ") else panic("no quote in {speech}")
+        does_cut_help = message.words().any(word => {
+          reply = last_reply(purse, lines + ["cut {word}"])
+          pence_after(reply, "that comes to ") is some(new_price) and new_price < price
+        })
+
+        expect speech.contains("CUT") == does_cut_help
+      }
+    }
+  }
+}
+
 // Parts of a message with no figure. Many make phrases, and some have marks of their own.
 table Passage | typed: Str {
   arrived     | "Have arrived safely"

@@ -238,6 +238,15 @@ fn Model.can_trim(self) -> Bool {
   @message.size <= 100 and @trims([]).any(trim => trim.1 <= @purse)
 }
 
+// Whether there's a word that the clerk would agree to cut, for a lower price.
+fn Model.can_cut_for_less(self) -> Bool {
+  @message.any(word => {
+    rest = @wording.filter(sent => not plainly([word]).has(sent))
+    is_in_code = @wording.any(code => (phrase_for(code) else []).has(word))
+    not is_in_code and not rest.is_empty() and @price(rest) < @price(@wording)
+  })
+}
+
 fn Model.expect_standing(self, reply: Str) {
   if @address.is_empty() {
     expect reply.starts_with("Who is it for?")
@@ -276,12 +285,13 @@ fn Model.expect_quote(self, reply: Str) {
     and not reply.starts_with("The book can save")
     and not @wording.any(word => is_code(word))
   has_room = @price(["WORD"]) <= @purse
-  must_cut = price > @purse and has_room and not can_bargain
-  can_trim = must_cut and @can_trim()
+  must_shorten = price > @purse and has_room and not can_bargain
+  can_trim = must_shorten and @can_trim()
+  can_cut = must_shorten and not can_trim and @can_cut_for_less()
   expect reply.contains("BARGAIN") == (can_bargain and has_room)
   expect reply.contains("TRIM") == can_trim
-  expect reply.contains("fewer words") == (must_cut and not can_trim)
-  expect reply.contains("CUT") == (must_cut and not can_trim)
+  expect reply.contains("CUT") == can_cut and reply.contains("fewer words") == can_cut
+  expect reply.contains("fewer or shorter words") == (must_shorten and not can_trim and not can_cut)
 }
 
 fn Model.left_out_line(self) -> Text {
