@@ -27,6 +27,7 @@
 11. CUT takes no word out of my message but those that I name.
 12. I'm never billed for a word that I've cut from my message.
 13. TRIM and CUT never take away part of an abbreviation that README.md's rule keeps whole.
+14. If the clerk advises CUT to save money, there's a cut that's accepted and lowers the price.
 
 ## Other rules
 - An allowance belongs to one connection. Anyone who connects again gets another, and nothing is saved.
@@ -82,8 +83,9 @@
 - SEND and YES with words after them are refused, so that typing "send money" costs nothing.
 - A visitor who's short is told to shorten the address if even one word couldn't be sent there, and to
   leave if they can't afford any telegram. Otherwise they're told to bargain. But if they've approved
-  an offer, or have just heard that the book can't help, they're told to TRIM, or, if TRIM would be
-  refused, to CUT or SAY it in fewer words.
+  an offer, or have just heard that the book can't help, they're told to TRIM. If TRIM would be
+  refused, they're told to CUT or SAY it in fewer words, so long as a cut of some one word would be
+  accepted and would lower the price, even if not by enough. If not, it's to SAY it in fewer or shorter words.
 - A visitor may send several telegrams from one allowance. Sending one clears the whole form.
 - `?` means HELP, and QUIT means BYE.
 - If a connection's first line looks like a browser's, even as `SAY see HTTP/1.1` does, it's closed.

@@ -121,8 +121,10 @@ fn advise(quote: Quote, visit: Visit, can_bargain: Bool) -> Text {
     "{short}. Type BARGAIN and I'll try to make it cheaper."
   } else if visit.can_trim() {
     "{short}. Type TRIM and I'll see which small words we can spare."
-  } else {
+  } else if visit.can_cut_for_less() {
     "{short}, I'm afraid. CUT a word out, or SAY it in fewer words."
+  } else {
+    "{short}, I'm afraid. SAY it in fewer or shorter words."
   }
 }
 

@@ -184,7 +184,7 @@ fn follow_advice(allowance: Size, take address: List<Text>, take message: List<T
       } else if speech.contains("Type TRIM") {
         line = "trim"
       } else {
-        expect speech.contains("fewer words") and message.size > 1
+        expect speech.contains("SAY it in fewer") and message.size > 1
         _ = message.pop()
         line = "say {message.join(" ")}"
       }

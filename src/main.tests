@@ -434,7 +434,7 @@ test "a message of 100 words can be trimmed, and one of 101 can't" with scenario
     quote = ask("ann", "SAY {"the ".repeat(101)}")
     expect ask("ann", "TRIM") == "I can't trim a message of more than 100 words."
     expect ask("ann", "QUOTE") == quote
-    expect ask("ann", "BARGAIN").ends_with("SAY it in fewer words.")
+    expect_advice_to_reword(ask("ann", "BARGAIN"))
   })
 }
 

@@ -552,6 +552,24 @@ fn Visit.decline(edit self, words: [Text]) -> Reply {
   @trim(offer.strikes_with(@book, words))
 }
 
+// Whether a cut of some one word would be accepted, and would lower the price.
+pub fn Visit.can_cut_for_less(self) -> Bool {
+  claim result == any word: Text {
+    not @has_reason_to_refuse(:cut([word]))
+      and tariff.wording_price(wording_without(@book, @wording, [word]))
+        < tariff.wording_price(@wording)
+  }
+
+  // A cut has to leave a word to send.
+  reading = @book.expand(@wording)
+  if reading.all(word => word == reading[0]) { return false }
+
+  in_code = Set.of(@book.expand(@wording.filter(sent => @book.is_code(sent))))
+  @wording.any(sent => {
+    not @book.is_code(sent) and not in_code.has(sent.text) and tariff.word_price(sent) > 0
+  })
+}
+
 fn Visit.cut(edit self, words: [Text]) -> Reply {
   written = Set.of(@message)
   if words.first_where(word => not written.has(word)) is some(missing) {
