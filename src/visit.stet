@@ -402,6 +402,13 @@ spec fn Visit.is_in_code(self, word: Text) -> Bool {
   any sent in @wording { @book.is_code(sent) and @book.meaning(sent).has(word) }
 }
 
+// Whether a cut of `word` would be accepted, and would lower the price.
+spec fn Visit.is_cut_for_less(self, word: Text) -> Bool {
+  not @has_reason_to_refuse(:cut([word]))
+    and tariff.wording_price(wording_without(@book, @wording, [word]))
+      < tariff.wording_price(@wording)
+}
+
 // Whether the open offer uses `word` as a code word, or leaves it out.
 spec fn Visit.is_on_offer(self, word: Text) -> Bool {
   @offer is some(offer) and (offer.uses_code(@book, word) or offer.left_out.has(word))
@@ -554,11 +561,9 @@ fn Visit.decline(edit self, words: [Text]) -> Reply {
 
 // Whether a cut of some one word would be accepted, and would lower the price.
 pub fn Visit.can_cut_for_less(self) -> Bool {
-  claim result == any word: Text {
-    not @has_reason_to_refuse(:cut([word]))
-      and tariff.wording_price(wording_without(@book, @wording, [word]))
-        < tariff.wording_price(@wording)
-  }
+  claim result == any word: Text { @is_cut_for_less(word) }
+
+  proof which_cuts_save(self)
 
   // A cut has to leave a word to send.
   reading = @book.expand(@wording)

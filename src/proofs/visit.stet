@@ -1,5 +1,5 @@
 // Why the wording still says the message after the same words are cut from both, and keeps its
-// code words.
+// code words, and which cuts lower its price.
 part of visit
 
 proof fn cutting_keeps_the_split(message: [Text], staying: [Text], left_out: [Text], cut: [Text]) {
@@ -41,5 +41,76 @@ proof fn cutting_keeps_the_code(book: Book, wording: [WireWord], cut: [Text]) {
   if wording.last() is some(last) {
     rest = wording[..wording.size - 1]
     cutting_keeps_the_code(book, rest, cut)
+  }
+}
+
+proof fn which_cuts_save(visit: Visit) {
+  spec book = visit.book
+  spec wording = visit.wording
+  claim every word: Text {
+    visit.is_cut_for_less(word)
+      == (is_charged_plainly(book, wording, word)
+        and not visit.is_in_code(word)
+        and not visit.would_leave_nothing([word]))
+  } by {
+    cutting_saves_on_plain_words(book, wording, word)
+    plain_words_are_read(book, wording, word)
+  }
+
+  claim every word: Text {
+    if visit.is_cut_for_less(word) { book.reading(wording).has(word) }
+  } by {
+    cutting_saves_on_plain_words(book, wording, word)
+    plain_words_are_read(book, wording, word)
+  }
+
+  claim every word: Text {
+    book.reading(code_in(book, wording)).has(word) == visit.is_in_code(word)
+  } by {
+    code_reads_as_its_phrases(book, wording, word)
+  }
+}
+
+spec fn is_charged_plainly(book: Book, wording: [WireWord], word: Text) -> Bool {
+  any sent in wording {
+    not book.is_code(sent) and sent.text == word and tariff.word_price(sent) > 0
+  }
+}
+
+proof fn cutting_saves_on_plain_words(book: Book, wording: [WireWord], word: Text) {
+  spec price = tariff.wording_price(wording_without(book, wording, [word]))
+  claim price <= tariff.wording_price(wording)
+  claim (price < tariff.wording_price(wording)) == is_charged_plainly(book, wording, word)
+
+  decreases wording.size
+
+  if wording.last() is some(last) {
+    rest = wording[..wording.size - 1]
+    prove wording == rest + [last]
+    cutting_saves_on_plain_words(book, rest, word)
+  }
+}
+
+proof fn plain_words_are_read(book: Book, wording: [WireWord], word: Text) {
+  claim if is_charged_plainly(book, wording, word) { book.reading(wording).has(word) }
+
+  decreases wording.size
+
+  if wording.last() is some(last) {
+    rest = wording[..wording.size - 1]
+    prove wording == rest + [last]
+    plain_words_are_read(book, rest, word)
+  }
+}
+
+proof fn code_reads_as_its_phrases(book: Book, wording: [WireWord], word: Text) {
+  claim book.reading(code_in(book, wording)).has(word)
+    == any sent in wording { book.is_code(sent) and book.meaning(sent).has(word) }
+  decreases wording.size
+
+  if wording.last() is some(last) {
+    rest = wording[..wording.size - 1]
+    prove wording == rest + [last]
+    code_reads_as_its_phrases(book, rest, word)
   }
 }
