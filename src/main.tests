@@ -713,6 +713,18 @@ test "the clerk doesn't advise cutting a word that's already left out" with scen
   })
 }
 
+test "curly apostrophes and inverted commas are read as straight ones" with scenarios {
+  with_server(() => {
+    write_to_mum("ann", "Don’t worry, “all is ‘well’”", "DON'T WORRY ALL IS WELL", 13)
+    offer = ask("ann", "BARGAIN")
+    expect_offer(offer, "FERRET FALCON", 7)
+    expect ask("ann", "SAY “Café”").starts_with("The wire has no accents or special signs.")
+    expect ask("ann", "QUOTE") == offer
+    expect_quote(ask("ann", "CUT don’t"), "WORRY ALL IS WELL", 11)
+    expect ask("ann", "BOOK don’t") == "THE MERCHANT'S PHRASE BOOK\n  FERRET     DON'T WORRY"
+  })
+}
+
 test "visitors who type at once each have their own form and purse" with scenarios {
   with_server(() => {
     replies = simulate(only: [], () => tasks.map_index(3, i => {
