@@ -311,6 +311,42 @@ test "single inverted commas around any words change nothing" (
   expect_same_treatment(plain, marked)
 }
 
+// Keys as a tablet types them, and as a plain keyboard does.
+table Keypress | curly: Str | straight: Str {
+  open_single  | "‘"        | "'"
+  close_single | "’"        | "'"
+  open_double  | "“"        | "\""
+  close_double | "”"        | "\""
+  apostrophe   | "'"        | "'"
+  letter       | "a"        | "a"
+  figure       | "5"        | "5"
+  point        | "."        | "."
+  hyphen       | "-"        | "-"
+  space        | " "        | " "
+  accent       | "é"        | "é"
+  hash         | "#"        | "#"
+}
+
+// The command that a line is read as, or else what the clerk says about it.
+fn understand(line: Str) -> Text {
+  "{command.parse(line)}" catch mistake { correct(mistake) }
+}
+
+fn expect_curls_ignored(keys: [Keypress]) {
+  curly = keys.map(key => key.curly).join("")
+  straight = keys.map(key => key.straight).join("")
+  for start in ["", "to ", "say ", "no ", "cut ", "book ", "send ", "help "] {
+    expect understand(start + curly) == understand(start + straight)
+  }
+}
+
+test "curly marks get the same answer as straight ones" (keys: List<Keypress>) {
+  expect_curls_ignored(keys)
+
+  // Most long lines would only be refused.
+  expect_curls_ignored(keys.filter(key => key is not :accent | :hash))
+}
+
 test "every letter and figure that's typed is in the printed reading" (
   message: List<(List<u8>, Piece)>,
 ) {

@@ -131,6 +131,17 @@ test "each character joins two words, separates them, or has the line refused" {
   }
 }
 
+test "beyond ASCII, only the four curly marks can be typed" {
+  var accepted = ""
+  for code in u32(128)..=0x10ffff {
+    character = Char.of(code) else continue
+    _ = parse("{character}") catch _ { continue }
+    accepted.push_char(character)
+  }
+
+  expect accepted == "‘’“”"
+}
+
 // The rules in NOTES.md, a key at a time. It shares nothing with `parse`.
 fn model_words(typed: Str) -> List<Text> {
   var line = copy typed
