@@ -28,6 +28,8 @@
 12. I'm never billed for a word that I've cut from my message.
 13. TRIM and CUT never take away part of an abbreviation that README.md's rule keeps whole.
 14. If the clerk advises CUT to save money, there's a cut that's accepted and lowers the price.
+15. Curly apostrophes and inverted commas get the same answer as straight ones, on any line that fits
+    the form.
 
 ## Other rules
 - An allowance belongs to one connection. Anyone who connects again gets another, and nothing is saved.
@@ -45,8 +47,8 @@
   after a letter, `. ! ? ) %` or closing inverted commas, as in `No.5`.
 - A visitor may run words together, with single hyphens or without, even where that beats the book.
 - A visitor's own word that's also a code word goes in inverted commas, at one more word.
-- A line with a character that isn't a letter, a figure, a space or one of the marks above is refused
-  whole, and never altered. An accented letter is one.
+- A line with a character that isn't a letter, a figure, a space, one of the marks above or one of
+  `‘ ’ “ ”` is refused whole, and never altered. An accented letter is one.
 - HELP ignores whatever follows it, even such a character.
 - A line that's refused or isn't understood leaves the form, the quote and the offer as they were.
 - A phrase matches whole words, even across punctuation. A phrase isn't expanded a second time.
@@ -89,5 +91,6 @@
 - A visitor may send several telegrams from one allowance. Sending one clears the whole form.
 - `?` means HELP, and QUIT means BYE.
 - If a connection's first line looks like a browser's, even as `SAY see HTTP/1.1` does, it's closed.
-- A line may have 2,000 bytes, and a visit ends after ten minutes of silence.
+- A line may have 2,000 bytes, of which a curly mark takes three.
+- A visit ends after ten minutes of silence.
 - When every window is busy, a newcomer is turned away. Nobody who's been greeted gives way to them.

@@ -20,14 +20,11 @@ spec fn spelling(text: [u8]) -> [u8] {
 }
 
 // Returns the words of `text` in capitals, without the punctuation between them.
-pub fn parse(text: Str) -> List<Text> fails Unsendable {
+pub fn parse(typed: Str) -> List<Text> fails Unsendable {
   // Whichever marks go, no letter or figure is lost, added or moved.
-  claim if succeeds { result.flat_map(word => spelling(word)) == spelling(text) }
+  claim if succeeds { result.flat_map(word => spelling(word)) == spelling(typed) }
 
-  for character in text.chars {
-    if not can_be_typed(character) { fail Unsendable { character } }
-  }
-
+  text = to_ascii(typed)
   var spaced = ""
   for at, byte in text.bytes {
     invariant spelling(spaced) == spelling(text.bytes[..at])
@@ -49,6 +46,31 @@ pub fn parse(text: Str) -> List<Text> fails Unsendable {
   )
   proof filter_flat_map(trimmed, word => not word.is_empty(), word => spelling(word))
   trimmed.filter(word => not word.is_empty())
+}
+
+// Straightens the curly marks in `typed`, and refuses any other character that the wire can't take.
+fn to_ascii(typed: Str) -> Text fails Unsendable {
+  claim if succeeds { spelling(result) == spelling(typed) }
+
+  var text = ""
+  for character in typed.chars {
+    invariant spelling(text) + spelling(_rest) == spelling(typed)
+
+    straight = straighten(character)
+    if not can_be_typed(straight) { fail Unsendable { character } }
+    text.push_char(straight)
+  }
+
+  text
+}
+
+// Tablets and word processors curl these marks without being asked.
+fn straighten(character: Char) -> Char {
+  match character {
+    '‘' | '’' => '\''
+    '“' | '”' => '"'
+    else => character
+  }
 }
 
 fn can_be_typed(character: Char) -> Bool {
