@@ -22,6 +22,16 @@ test "an entry needs a phrase that can be sent, and a code word of its own" {
   expect parse("A one\n" + each("B", "B ...", "a two", "B café")) fails BadEntry { line_number: 2 }
 }
 
+test "an entry is refused unless it begins with exactly one word" {
+  expect parse("A one\n{each("MR.X", "...")} all is well") fails BadEntry { line_number: 2 }
+}
+
+test "a code word may be an abbreviation, or have punctuation after it" {
+  book = parse("O.K. all is well\nBADGER: send money")
+  expect book.phrases.keys() == ["O.K", "BADGER"]
+  expect book.phrases.values() == [["ALL", "IS", "WELL"], ["SEND", "MONEY"]]
+}
+
 test "a search finds code words and phrases" {
   expect merchants.search(["SEND", "MONEY"]) == ["BADGER", "BARLEY"]
   expect merchants.search(["BADGER"]) == ["BADGER"]
