@@ -32,6 +32,27 @@ test "a code word may be an abbreviation, or have punctuation after it" {
   expect book.phrases.values() == [["ALL", "IS", "WELL"], ["SEND", "MONEY"]]
 }
 
+type Keys = List<u8> where 1 <= it.size <= 6
+
+fn typed(keys: [u8]) -> Text {
+  keyboard = "aZ5..,:'--("
+  keys.map(key => "{Char(keyboard[Int(key) % keyboard.size])}").join("")
+}
+
+// The owner writes two columns, and no word may cross from one to the other.
+test "an entry is read as its owner wrote it, or else is refused" (left: Keys, right: List<Keys>) {
+  first_column = typed(left)
+  second_column = right.map(keys => typed(keys)).join(" ")
+  line = each("", " ") + first_column + each(" ", "\t", "    ") + second_column
+  codes = words.parse(first_column)
+  phrase = words.parse(second_column)
+  if codes.size == 1 and not phrase.is_empty() {
+    expect parse(line).phrases == Map.of_pairs([(codes[0], phrase)])
+  } else {
+    expect parse(line) fails BadEntry { line_number: 1 }
+  }
+}
+
 test "a search finds code words and phrases" {
   expect merchants.search(["SEND", "MONEY"]) == ["BADGER", "BARLEY"]
   expect merchants.search(["BADGER"]) == ["BADGER"]
