@@ -52,6 +52,7 @@
 - HELP ignores whatever follows it, even such a character.
 - A line that's refused or isn't understood leaves the form, the quote and the offer as they were.
 - A phrase matches whole words, even across punctuation. A phrase isn't expanded a second time.
+- An entry in the book may be indented, and a tab ends its code word as a space does.
 - The address is never put into code or expanded.
 - A substitution that saves nothing isn't offered. Among equally cheap wordings the choice is fixed,
   but arbitrary.

@@ -12,14 +12,18 @@ pub const merchants: Book = parse(merchants_text)
 pub data BadEntry { line_number: Int }
 
 // Reads lines such as "BADGER send money". Blank lines and those that start with # are skipped.
+// The code word ends at the first space, and has to come out as exactly one word.
 pub fn parse(source: Str) -> Book fails BadEntry {
   var phrases = Map<Text, List<Text>>()
   for index, line in source.lines() {
     if line.is_blank() or line.starts_with("#") { continue }
     bad_entry = BadEntry { line_number: index + 1 }
-    entry = words.parse(line) catch _ { fail bad_entry }
-    if entry.size < 2 or phrases.has(entry[0]) { fail bad_entry }
-    phrases[entry[0]] = copy entry[1..]
+    entry = line.trim()
+    code_size = entry.bytes.find_where(byte => byte.is_space()) else fail bad_entry
+    codes = words.parse(entry[..code_size]) catch _ { fail bad_entry }
+    phrase = words.parse(entry[code_size..]) catch _ { fail bad_entry }
+    if codes.size != 1 or phrase.is_empty() or phrases.has(codes[0]) { fail bad_entry }
+    phrases[codes[0]] = phrase
   }
 
   Book { phrases }
