@@ -79,6 +79,17 @@ fn main() {
   all_ask(visitors, "CUT{" a".repeat(998)}", "comes to 270d")
   all_ask(visitors, "SEND", "You have 8d left")
 
+  // The longest abbreviation, the most curly marks, and the most words that no cut could help with.
+  all_ask(visitors, "TO May", "What's the message?")
+  all_ask(visitors, "SAY {"a.".repeat(998)}", "comes to 403d")
+  all_ask(visitors, "BARGAIN", "fewer or shorter words")
+  all_ask(visitors, "SAY{" ‘a.m.’".repeat(181)} “", "comes to 365d")
+  all_ask(visitors, "CUT{" a.m".repeat(499)}", "no word to send")
+  all_ask(visitors, "BOOK {"“".repeat(662)}don’t", "FERRET")
+  all_ask(visitors, "SAY{" I am".repeat(399)}", "comes to 1599d")
+  all_ask(visitors, "BARGAIN", "801d in place of 1599d")
+  all_ask(visitors, "YES", "fewer or shorter words")
+
   // On Windows, :term is a kill.
   stopped = exec.stop(server, :term, 10s)
   if stopped is not :exited(0) and Process.system() is not :windows {
