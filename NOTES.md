@@ -1,11 +1,7 @@
 # Notes
 
 ## Open questions about the spec
-1. What should CUT do with a word that an approved code word stands for, as in `CUT we` once JETTY
-   (WE ARE) is approved? The ticket says both that the word goes everywhere and that approved code words
-   stay, and they can't both happen. Rule 5 decides it for now: the cut is refused, even if it names the
-   whole phrase, and the clerk says how to take the approval back. The other way is to drop the code
-   word and spell out the rest of its phrase, which changes rule 5 and can raise the price.
+None.
 
 ## What must always hold
 1. The clerk's suggestion is the cheapest wording that the book allows, even where phrases overlap.
@@ -92,6 +88,7 @@
 - A visitor may send several telegrams from one allowance. Sending one clears the whole form.
 - `?` means HELP, and QUIT means BYE.
 - If a connection's first line looks like a browser's, even as `SAY see HTTP/1.1` does, it's closed.
+  That's decided before the clerk reads it, so `DON'T use HTTP/1.1` is closed only if its mark is straight.
 - A line may have 2,000 bytes, of which a curly mark takes three.
 - A visit ends after ten minutes of silence.
 - When every window is busy, a newcomer is turned away. Nobody who's been greeted gives way to them.
