@@ -44,6 +44,8 @@ proof fn cutting_keeps_the_code(book: Book, wording: [WireWord], cut: [Text]) {
   }
 }
 
+// A cut only saves money on a word that's sent as itself, and is only accepted if no code word
+// stands for it and some other word is left.
 proof fn which_cuts_save(visit: Visit) {
   spec book = visit.book
   spec wording = visit.wording
@@ -53,15 +55,11 @@ proof fn which_cuts_save(visit: Visit) {
         and not visit.is_in_code(word)
         and not visit.would_leave_nothing([word]))
   } by {
-    cutting_saves_on_plain_words(book, wording, word)
     plain_words_are_read(book, wording, word)
   }
 
   claim every word: Text {
     if visit.is_cut_for_less(word) { book.reading(wording).has(word) }
-  } by {
-    cutting_saves_on_plain_words(book, wording, word)
-    plain_words_are_read(book, wording, word)
   }
 
   claim every word: Text {
@@ -77,20 +75,6 @@ spec fn is_charged_plainly(book: Book, wording: [WireWord], word: Text) -> Bool 
   }
 }
 
-proof fn cutting_saves_on_plain_words(book: Book, wording: [WireWord], word: Text) {
-  spec price = tariff.wording_price(wording_without(book, wording, [word]))
-  claim price <= tariff.wording_price(wording)
-  claim (price < tariff.wording_price(wording)) == is_charged_plainly(book, wording, word)
-
-  decreases wording.size
-
-  if wording.last() is some(last) {
-    rest = wording[..wording.size - 1]
-    prove wording == rest + [last]
-    cutting_saves_on_plain_words(book, rest, word)
-  }
-}
-
 proof fn plain_words_are_read(book: Book, wording: [WireWord], word: Text) {
   claim if is_charged_plainly(book, wording, word) { book.reading(wording).has(word) }
 
@@ -98,7 +82,6 @@ proof fn plain_words_are_read(book: Book, wording: [WireWord], word: Text) {
 
   if wording.last() is some(last) {
     rest = wording[..wording.size - 1]
-    prove wording == rest + [last]
     plain_words_are_read(book, rest, word)
   }
 }
@@ -110,7 +93,6 @@ proof fn code_reads_as_its_phrases(book: Book, wording: [WireWord], word: Text) 
 
   if wording.last() is some(last) {
     rest = wording[..wording.size - 1]
-    prove wording == rest + [last]
     code_reads_as_its_phrases(book, rest, word)
   }
 }
