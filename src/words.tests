@@ -142,7 +142,7 @@ test "beyond ASCII, only the four curly marks can be typed" {
   expect accepted == "‘’“”"
 }
 
-// The rules in NOTES.md, a key at a time. It shares nothing with `parse`.
+// The rules in README.md and NOTES.md, a key at a time. It shares nothing with `parse`.
 fn model_words(typed: Str) -> List<Text> {
   var line = copy typed
   while line.contains("---") { line = line.replace("---", "--") }
