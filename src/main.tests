@@ -1118,3 +1118,95 @@ test "BOOK shows every entry of the book's file" with scenarios {
       == model.entries.map(entry => entry.join(" "))
   })
 }
+
+test "? and HELP with anything after it mean HELP, and QUIT by itself means BYE" with scenarios {
+  with_server(() => {
+    arrive("ann")
+    _ = ask("ann", "TO Mum")
+    help = ask("ann", "HELP")
+    expect ask("ann", "?") == help and ask("ann", "HELP café") == help
+    expect ask("ann", "QUIT now").starts_with("I beg your pardon?")
+
+    reply = write_bytes("ann", "quit\r\n", 1s)
+    expect reply.bytes() == "Good day to you. Next, please!\r\n"
+    expect reply.is_closed()
+  })
+}
+
+test "a code word that's used twice is listed once, and struck out of both places" with scenarios {
+  with_server(() => {
+    write_to_mum("ann", "Send money, send money", "SEND MONEY SEND MONEY", 11)
+    offer = ask("ann", "BARGAIN")
+    expect offer.count("BADGER     SEND MONEY") == 1
+    expect_offer(offer, "BADGER BADGER", 7)
+    quote = ask("ann", "NO badger")
+    expect quote.starts_with("The book can save you nothing more.")
+    expect_quote(quote, "SEND MONEY SEND MONEY", 11)
+  })
+}
+
+test "a phrase matches across punctuation, but never in the address" with scenarios {
+  with_server(() => {
+    arrive("ann")
+    for line in ["TO Mum", "TO Come home"] { _ = ask("ann", line) }
+    expect_quote(ask("ann", "SAY Come. Home!"), "COME HOME", 8)
+    expect_offer(ask("ann", "BARGAIN"), "FIDDLE", 6)
+    _ = ask("ann", "YES")
+    telegram = ask("ann", "SEND")
+    expect model.field(telegram, "To") == "COME HOME"
+    expect model.field(telegram, "Message") == "FIDDLE"
+    expect model.field(telegram, "Reading") == "COME HOME"
+    expect telegram.contains("You have 18d left.")
+  })
+}
+
+test "TRIM knows a small word only by its spelling, and a strike keeps it" with scenarios {
+  with_allowance(15, () => {
+    write_to_mum("ann", "Meet Jo at 9 am platform A", "MEET JO AT 9 AM PLATFORM A", 17)
+    expect_trim(ask("ann", "TRIM"), "AM", "MEET JO AT 9 PLATFORM A", 15)
+    expect_trim(ask("ann", "NO am"), "A", "MEET JO AT 9 AM PLATFORM", 15)
+    expect_no_trim(ask("ann", "NO a"), 17)
+  })
+}
+
+test "an approved trim ends once every word that it left out has been cut" with scenarios {
+  with_allowance(7, () => {
+    write_to_mum("ann", "So very, very tired", "SO VERY VERY TIRED", 11)
+    _ = ask("ann", "TRIM")
+    expect_quote(ask("ann", "YES"), "VERY TIRED", 7, left_out: "SO VERY")
+    still_trimmed = ask("ann", "CUT so")
+    expect_quote(still_trimmed, "VERY TIRED", 7, left_out: "VERY")
+    expect not still_trimmed.contains("BARGAIN")
+    quote = ask("ann", "CUT very")
+    expect_quote(quote, "TIRED", 5)
+    expect quote.contains("BARGAIN")
+  })
+}
+
+test "a number may lose a mark, and an abbreviation may be split" with scenarios {
+  with_server(() => {
+    write_to_mum("ann", `- 5, --5, dose.5, 10/-- 5' 10"`, "5 5 DOSE 5 10/ 5' 10", 17)
+    expect_quote(ask("ann", "SAY U.S.A's mid-a.m. a''b.c"), "U.S A'S MID-A.M A''B.C", 11)
+  })
+}
+
+test "a curly mark takes three of a line's 2,000 bytes" with scenarios {
+  marks = "’".repeat(665)
+  expect "SAY {marks}a".size == 2000
+  with_server(() => {
+    write_to_mum("ann", "{marks}a", "A", 5)
+    expect ask("ann", "SAY {marks}ab") == "That won't fit on the form. Something shorter, please."
+    expect_quote(ask("ann", "QUOTE"), "A", 5)
+  })
+}
+
+test "a line that looks like a browser's only closes the connection if it's the first"
+    with scenarios {
+  with_server(() => {
+    write_to_mum("ann", "see HTTP/1.1", "SEE HTTP/1.1", 9)
+
+    arrive("bo")
+    reply = write_bytes("bo", "SAY see HTTP/1.1\r\n", 1s)
+    expect reply.bytes().is_empty() and reply.is_closed()
+  })
+}
