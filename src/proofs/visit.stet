@@ -1,5 +1,5 @@
 // Why the wording still says the message after the same words are cut from both, and keeps its
-// code words, and which cuts lower its price.
+// code words, which cuts lower its price, and why there are no more strikes than code words.
 part of visit
 
 proof fn cutting_keeps_the_split(message: [Text], staying: [Text], left_out: [Text], cut: [Text]) {
@@ -95,4 +95,11 @@ proof fn code_reads_as_its_phrases(book: Book, wording: [WireWord], word: Text) 
     rest = wording[..wording.size - 1]
     code_reads_as_its_phrases(book, rest, word)
   }
+}
+
+proof fn no_more_than_the_book(book: Book, codes: Set<Text>) {
+  require every code in codes { book.phrases.has(code) }
+  claim codes.size <= book.phrases.size
+
+  pigeonhole(codes.keys(), code => code, book.phrases.keys())
 }
