@@ -1,6 +1,6 @@
 // One visitor's dealings at the counter: their purse, the form that they're filling in, and the
-// rules for sending it. `Visit.answer` is the only way to change any of those. The terms that the
-// claims use are defined in rules/visit.stet, by subject.
+// rules for sending it. `Visit.answer` is the only way to change any of those. What it promises is
+// spelled out in rules/visit.stet, by subject.
 import ./book { Book }
 import ./shorten
 import ./tariff { Item, Quote }
@@ -142,163 +142,13 @@ pub data Receipt {
 }
 
 pub fn Visit.answer(edit self, request: Request) -> Reply {
-  // A quote or an offer stands from the reply that gives it until the next that isn't a refusal.
-  claim match result {
-    :quote(quote) | :no_saving(quote) => @quoted is some(pence) and pence == quote.pence
-    :offer(offer) => @offer == offer
-    :sent(_) | :wanted(_) =>
-      @quoted is none and @offer is none and (@address.is_empty() or @message.is_empty())
-    :refused(_) => identical(self, old self)
-  }
-
-  // A quote counts the words that are on the form, and a bill lists the ones that were sent.
-  claim if result is :quote(quote) | :no_saving(quote) { quote.is_for(@address, @wording) }
-  claim if result is :sent(receipt) {
-    tariff.is_bill_for(receipt.items, receipt.address, receipt.wording)
-  }
-
-  // A request is refused exactly when there's a reason, and the refusal gives a true one.
-  claim (result is :refused(_)) == (old self).has_reason_to_refuse(request)
-  claim if result is :refused(refusal) { @is_true_reason(request, refusal) }
-
-  // The clerk only asks for what's missing from the form.
-  claim if result is :wanted(blank) {
-    match blank {
-      :address => @address.is_empty()
-      :message => @message.is_empty()
-    }
-  }
-
-  // A telegram is sent exactly when the visitor asks for that, and can pay what they were quoted.
-  claim (result is :sent(_))
-    == (request is :send and old @quoted is some(pence) and pence <= old @purse)
-
-  // They pay the quote, which is the sum of the items, and they pay for nothing else.
-  claim if result is :sent(receipt) {
-    old @quoted is some(pence)
-      and receipt.total == pence
-      and @purse == old @purse - pence
-      and receipt.items.sum(item => item.pence) == pence
-      and tariff.telegram_price(receipt.address, receipt.wording) == pence
-  } else {
-    @purse == old @purse
-  }
-
-  claim 0 <= @purse <= old @purse
-
-  // The telegram goes to their address, and expands to their words, but for those that it lists.
-  claim if result is :sent(receipt) {
-    receipt.address == old @address
-      and receipt.wording == old @wording
-      and receipt.left_out == old @left_out
-      and receipt.reading == @book.reading(receipt.wording)
-      and trim.is_split(old @message, receipt.reading, receipt.left_out)
-      and (receipt.left_out.size > 0 or receipt.reading == old @message)
-  }
-
-  // Only the visitor writes on the form, and sending it leaves a blank one.
-  claim match request {
-    :address(words) => @address == words and @message == old @message
-    :message(words) => @message == words and @address == old @address
-    :cut(words) if result is not :refused(_) =>
-      @message == without(old @message, words) and @address == old @address
-    :send if result is :sent(_) => @address.is_empty() and @message.is_empty()
-    else => @address == old @address and @message == old @message
-  }
-
-  // Code words only get onto the form when the visitor approves the offer that has them.
-  claim if request is :approve and old @offer is some(offer) {
-    @wording == offer.wording and result is :quote(quote) and quote.pence == offer.price
-  } else if request is :cut(words) and result is not :refused(_) {
-    @wording == wording_without(@book, old @wording, words)
-  } else {
-    @wording == old @wording or every word in @wording { not @book.is_code(word) }
-  }
-
-  // The same goes for leaving words out.
-  claim if request is :approve and old @offer is some(offer) {
-    @left_out == offer.left_out
-  } else if request is :cut(words) and result is not :refused(_) {
-    @left_out == without(old @left_out, words)
-  } else {
-    @left_out.is_empty() or (@left_out == old @left_out and @wording == old @wording)
-  }
-
-  // What they approved stays on the form until they write a new message, bargain or trim again, or
-  // send it. A cut only changes its plain words.
-  claim match request {
-    :address(_) | :quote | :reject => @wording == old @wording and @left_out == old @left_out
-    :send => result is :sent(_) or (@wording == old @wording and @left_out == old @left_out)
-    :cut(_) => code_in(@book, @wording) == code_in(@book, old @wording)
-    :message(_) | :bargain | :trim | :approve | :decline(_) => true
-  }
-
-  // A cut loses no word that they didn't name, and never makes the form dearer.
-  claim if request is :cut(words) {
-    (every word in old @message { words.has(word) or @message.has(word) })
-      and tariff.wording_price(@wording) <= tariff.wording_price(old @wording)
-  }
-
-  // A word that's cut is gone from the message, and they're only billed for words that are in it.
-  claim if request is :cut(words) and result is not :refused(_) {
-    every word in words { not @message.has(word) and not @left_out.has(word) }
-  }
-
-  claim if result is :sent(receipt) {
-    every word in @book.reading(receipt.wording) { (old @message).has(word) }
-  }
-
-  // An open offer outlasts QUOTE and a new address, so YES approves the wording that they saw.
-  claim if old @offer is some(before) and request is :address(_) | :quote and @address.size > 0 {
-    result is :offer(offer)
-      and offer.wording == before.wording
-      and offer.left_out == before.left_out
-  }
-
-  // Writing a message, bargaining or trimming leaves just their own words on the form, and all of
-  // them.
-  claim if request is :message(_) or result is :offer(_) | :no_saving(_) {
-    @left_out.is_empty() and every word in @wording { not @book.is_code(word) }
-  }
-
-  // The clerk only says that the book can't help after looking in it.
-  claim if result is :no_saving(_) { request is :bargain | :trim | :decline(_) }
-
-  // A new message or a NO ends the offer.
-  claim if request is :message(_) | :reject { @offer is none }
-
-  // So does a cut, which gets a new quote unless something is missing from the form.
-  claim if request is :cut(_) and result is not :refused(_) {
-    @offer is none and result is :quote(_) | :wanted(_)
-  }
-
-  // Bargaining starts with the whole book, and only leaves out what the visitor declines. If
-  // there's no offer to make, their own words are the cheapest.
-  claim if request is :bargain and @address.size > 0 and @message.size > 0 {
-    @has_cheapest(result, Set())
-  }
-
-  claim if request is :decline(codes) and old @offer is some(offer) and result is not :refused(_) {
-    if offer.left_out.is_empty() {
-      @has_cheapest(result, offer.strikes.declined.union(Set.of(codes)))
-    } else {
-      @has_best_trim(result, offer.strikes_with(@book, codes))
-    }
-  }
-
-  // Trimming starts with no strikes too.
-  claim if request is :trim and @address.size > 0 and @message.size > 0 {
-    result is :refused(_) or @has_best_trim(result, Strikes {})
-  }
-
-  claim if result is :offer(offer) and request is :address(_) | :quote {
-    old @offer is some(before) and offer.strikes == before.strikes
-  }
-
-  // Taking the clerk's advice always costs less than ignoring it.
-  claim if result is :offer(offer) { offer.price < tariff.telegram_price(@address, @wording) }
-
-  claim identical(@book, old @book)
+  claim keeps_form_rules(old self, request, result, self)
+  claim keeps_paying_rules(old self, request, result, self)
+  claim keeps_telegram_rules(old self, result)
+  claim keeps_offer_rules(old self, request, result, self)
+  claim keeps_approval_rules(old self, request, result, self)
+  claim keeps_cut_rules(old self, request, result, self)
+  claim keeps_refusal_rules(old self, request, result, self)
 
   match request {
     :address(words) => {

@@ -1,7 +1,139 @@
-// The terms that the claims in visit.stet use, by subject. None of this is built into the program.
+// All that `Visit.answer` promises, by subject. Each subject begins with its rules, and goes on to
+// the terms that they use. `before` is the visit as the request found it, and `after` is as the
+// reply left it. None of this is built into the program.
 part of visit
 
-// Offers and strikes
+// ---- The form
+
+spec fn keeps_form_rules(before: Visit, request: Request, reply: Reply, after: Visit) -> Bool {
+  // Sending the form leaves a blank one.
+  only_the_visitor_writes = match request {
+    :address(words) => after.address == words and after.message == before.message
+    :message(words) => after.message == words and after.address == before.address
+    :cut(_) => true  // See keeps_cut_rules.
+    :send if reply is :sent(_) => after.address.is_empty() and after.message.is_empty()
+    else => after.address == before.address and after.message == before.message
+  }
+
+  only_asks_for_a_blank = match reply {
+    :wanted(:address) => after.address.is_empty()
+    :wanted(:message) => after.message.is_empty()
+    else => true
+  }
+
+  nothing_stands_on_a_blank_form = if reply is :sent(_) | :wanted(_) {
+    after.quoted is none
+      and after.offer is none
+      and (after.address.is_empty() or after.message.is_empty())
+  }
+
+  only_the_visitor_writes
+    and only_asks_for_a_blank
+    and nothing_stands_on_a_blank_form
+    and identical(after.book, before.book)
+}
+
+// ---- Paying
+
+spec fn keeps_paying_rules(before: Visit, request: Request, reply: Reply, after: Visit) -> Bool {
+  // A quote counts the words on the form, and stands until the next reply that isn't a refusal.
+  quote_is_right = if reply is :quote(quote) | :no_saving(quote) {
+    quote.is_for(after.address, after.wording)
+      and after.quoted is some(pence)
+      and pence == quote.pence
+  }
+
+  // A telegram is sent exactly when the visitor asks for that, and can pay what they were quoted.
+  sends_if_they_can_pay = (reply is :sent(_))
+    == (request is :send and before.quoted is some(pence) and pence <= before.purse)
+
+  // They pay the quote, which is the sum of the items, and they pay for nothing else.
+  pays_just_the_quote = if reply is :sent(receipt) {
+    before.quoted is some(pence)
+      and receipt.total == pence
+      and after.purse == before.purse - pence
+      and receipt.items.sum(item => item.pence) == pence
+      and tariff.telegram_price(receipt.address, receipt.wording) == pence
+  } else {
+    after.purse == before.purse
+  }
+
+  // The bill lists the words that were sent, and each stands for words that are in their message.
+  bill_is_right = if reply is :sent(receipt) {
+    tariff.is_bill_for(receipt.items, receipt.address, receipt.wording)
+      and every word in before.book.reading(receipt.wording) { before.message.has(word) }
+  }
+
+  quote_is_right and sends_if_they_can_pay and pays_just_the_quote and bill_is_right
+}
+
+// ---- The telegram
+
+// It goes to their address, and expands to their words, but for those that it lists as left out.
+spec fn keeps_telegram_rules(before: Visit, reply: Reply) -> Bool {
+  if reply is :sent(receipt) {
+    receipt.address == before.address
+      and receipt.wording == before.wording
+      and receipt.left_out == before.left_out
+      and receipt.reading == before.book.reading(receipt.wording)
+      and trim.is_split(before.message, receipt.reading, receipt.left_out)
+      and (receipt.left_out.size > 0 or receipt.reading == before.message)
+  }
+}
+
+// ---- Offers and strikes
+
+spec fn keeps_offer_rules(before: Visit, request: Request, reply: Reply, after: Visit) -> Bool {
+  is_filled_in = after.address.size > 0 and after.message.size > 0
+
+  // BARGAIN and TRIM start with no strikes.
+  first_offer_is_best = match request {
+    :bargain if is_filled_in => after.has_cheapest(reply, Set())
+    :trim if is_filled_in => reply is :refused(_) or after.has_best_trim(reply, Strikes {})
+    else => true
+  }
+
+  // Strikes add up, and one from an offer that leaves nothing out never trims.
+  next_offer_is_best = if request is :decline(words)
+      and before.offer is some(offer)
+      and reply is not :refused(_) {
+    if offer.left_out.is_empty() {
+      after.has_cheapest(reply, offer.strikes.declined.union(Set.of(words)))
+    } else {
+      after.has_best_trim(reply, offer.strikes_with(after.book, words))
+    }
+  }
+
+  // The clerk only says that the book can't help after looking in it.
+  has_looked = if reply is :no_saving(_) { request is :bargain | :trim | :decline(_) }
+
+  // The offer that they see is the one that's open, and taking it costs less than ignoring it.
+  offer_is_open_and_saves = if reply is :offer(offer) {
+    after.offer == offer and offer.price < tariff.telegram_price(after.address, after.wording)
+  }
+
+  // An open offer outlasts QUOTE and a new address, so YES approves the wording that they saw.
+  offer_lasts = if request is :address(_) | :quote {
+    if before.offer is some(open) and after.address.size > 0 {
+      reply is :offer(offer)
+        and offer.wording == open.wording
+        and offer.left_out == open.left_out
+        and offer.strikes == open.strikes
+    } else {
+      reply is not :offer(_)
+    }
+  }
+
+  // A new message or a NO ends the offer. For a cut, see keeps_cut_rules.
+  offer_ends = if request is :message(_) | :reject { after.offer is none }
+
+  first_offer_is_best
+    and next_offer_is_best
+    and has_looked
+    and offer_is_open_and_saves
+    and offer_lasts
+    and offer_ends
+}
 
 spec fn Offer.as_trim(self) -> Trim { Trim { left_out: @left_out, wording: @wording } }
 
@@ -14,6 +146,7 @@ spec fn Visit.is_on_offer(self, word: Text) -> Bool {
   @offer is some(offer) and (offer.uses_code(@book, word) or offer.left_out.has(word))
 }
 
+// If there's no offer to make, the visitor's own words are the cheapest.
 spec fn Visit.has_cheapest(self, reply: Reply, declined: Set<Text>) -> Bool {
   match reply {
     :offer(offer) => offer.left_out.is_empty()
@@ -43,7 +176,62 @@ spec fn Visit.has_trim_that_fits(self, strikes: Strikes) -> Bool {
   }
 }
 
-// Cuts
+// ---- Approval
+
+spec fn keeps_approval_rules(before: Visit, request: Request, reply: Reply, after: Visit) -> Bool {
+  is_unchanged = after.wording == before.wording and after.left_out == before.left_out
+  is_as_written = after.left_out.is_empty()
+    and every word in after.wording { not after.book.is_code(word) }
+
+  // Code words only get onto the form, and words are only left out, when the visitor approves the
+  // offer that does so. For a cut, see keeps_cut_rules.
+  needs_approval = if request is :approve and before.offer is some(offer) {
+    after.wording == offer.wording
+      and after.left_out == offer.left_out
+      and reply is :quote(quote)
+      and quote.pence == offer.price
+  } else {
+    request is :cut(_) or is_unchanged or is_as_written
+  }
+
+  // What they approved stays until they write a new message, bargain or trim again, or send it.
+  approval_lasts = match request {
+    :address(_) | :quote | :reject => is_unchanged
+    :send => reply is :sent(_) or is_unchanged
+    :message(_) | :cut(_) | :bargain | :trim | :approve | :decline(_) => true
+  }
+
+  // Writing a message, bargaining or trimming leaves just their own words on the form, and all of
+  // them.
+  approval_ends = if request is :message(_) or reply is :offer(_) | :no_saving(_) { is_as_written }
+
+  needs_approval and approval_lasts and approval_ends
+}
+
+// ---- Cuts
+
+// A cut that's refused changes nothing, as keeps_refusal_rules says.
+spec fn keeps_cut_rules(before: Visit, request: Request, reply: Reply, after: Visit) -> Bool {
+  :cut(words) = request else return true
+  if reply is :refused(_) { return true }
+
+  takes_just_those_words = after.message == without(before.message, words)
+    and after.wording == wording_without(after.book, before.wording, words)
+    and after.left_out == without(before.left_out, words)
+    and after.address == before.address
+
+  words_are_gone = every word in words {
+    not after.message.has(word) and not after.left_out.has(word)
+  }
+
+  code_stays = code_in(after.book, after.wording) == code_in(after.book, before.wording)
+  is_no_dearer = tariff.wording_price(after.wording) <= tariff.wording_price(before.wording)
+
+  // It ends the offer, and gets a new quote unless something is missing from the form.
+  offer_ends = after.offer is none and reply is :quote(_) | :wanted(_)
+
+  takes_just_those_words and words_are_gone and code_stays and is_no_dearer and offer_ends
+}
 
 spec fn without(words: [Text], cut: [Text]) -> [Text] { words.filter(word => not cut.has(word)) }
 
@@ -71,7 +259,16 @@ spec fn Visit.is_cut_for_less(self, word: Text) -> Bool {
       < tariff.wording_price(@wording)
 }
 
-// Refusals
+// ---- Refusals
+
+// A request is refused exactly when there's a reason. The refusal gives a true one, and changes
+// nothing.
+spec fn keeps_refusal_rules(before: Visit, request: Request, reply: Reply, after: Visit) -> Bool {
+  (reply is :refused(_)) == before.has_reason_to_refuse(request)
+    and if reply is :refused(refusal) {
+      after.is_true_reason(request, refusal) and identical(after, before)
+    }
+}
 
 spec fn Visit.has_reason_to_refuse(self, request: Request) -> Bool {
   match request {
