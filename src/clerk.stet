@@ -60,7 +60,7 @@ pub fn announce(reply: Reply, visit: Visit) -> Text {
       has_code = visit.wording.any(word => visit.book.is_code(word))
       give_quote(quote, visit, can_bargain: not has_code and not has_approved_trim(visit))
     }
-    :offer(offer) if offer.left_out.is_empty() => make_offer(offer, visit)
+    :offer(offer) if offer.trim.left_out.is_empty() => make_offer(offer, visit)
     :offer(offer) => offer_trim(offer, visit)
     :no_saving(quote) =>
       "The book can save you nothing more.\n{give_quote(quote, visit, can_bargain: false)}"
@@ -135,7 +135,7 @@ fn make_offer(offer: Offer, visit: Visit) -> Text {
     Let me see what the merchant's book has for us...
     {codes.map(code => book_entry(visit.book, code)).join("\n")}
 
-    {paper.field("Message", wire.print(offer.wording))}
+    {paper.field("Message", wire.print(offer.trim.wording))}
     {ask_approval(offer, visit.purse)}
     To strike out just one code word, name it: NO {example}
     """
@@ -145,17 +145,17 @@ fn offer_trim(offer: Offer, visit: Visit) -> Text {
   entries = code_words(offer, visit.book).map(code => "\n" + book_entry(visit.book, code))
   """
     Let me see which small words we can spare...
-    {paper.field("Left out", offer.left_out.join(" "))}{entries.join("")}
+    {paper.field("Left out", offer.trim.left_out.join(" "))}{entries.join("")}
 
-    {paper.field("Message", wire.print(offer.wording))}
-    {paper.field("Reading", visit.book.expand(offer.wording).join(" "))}
+    {paper.field("Message", wire.print(offer.trim.wording))}
+    {paper.field("Reading", visit.book.expand(offer.trim.wording).join(" "))}
     {ask_approval(offer, visit.purse)}
-    To keep a small word, or strike out a code word, name it: NO {offer.left_out[0]}
+    To keep a small word, or strike out a code word, name it: NO {offer.trim.left_out[0]}
     """
 }
 
 fn code_words(offer: Offer, book: Book) -> List<Text> {
-  Set.of(offer.wording.filter(word => book.is_code(word)).map(word => word.text)).keys()
+  Set.of(offer.trim.wording.filter(word => book.is_code(word)).map(word => word.text)).keys()
 }
 
 fn ask_approval(offer: Offer, purse: Size) -> Text {

@@ -30,13 +30,18 @@ pub unique type Visit {
   claim if @quoted is not none or @offer is not none { @address.size > 0 and @message.size > 0 }
   claim @quoted is none or @offer is none
   claim if @offer is some(offer) {
-    trim.is_trim_of(@book, offer.strikes, @message, offer.as_trim())
-      and (offer.left_out.is_empty() or @message.size <= trim.max_words)
+    trim.is_trim_of(@book, offer.strikes, @message, offer.trim)
+      and (offer.trim.left_out.is_empty() or @message.size <= trim.max_words)
   }
   claim if @offer is some(offer) {
-    shorten.is_cheapest(@book, offer.strikes.declined, @book.reading(offer.wording), offer.wording)
+    shorten.is_cheapest(
+      @book,
+      offer.strikes.declined,
+      @book.reading(offer.trim.wording),
+      offer.trim.wording,
+    )
       and @left_out.is_empty()
-      and offer.price == tariff.telegram_price(@address, offer.wording)
+      and offer.price == tariff.telegram_price(@address, offer.trim.wording)
       and offer.plain_price == tariff.telegram_price(@address, @wording)
       and every word in @wording { not @book.is_code(word) }
   }
@@ -44,8 +49,8 @@ pub unique type Visit {
   claim every word in @wording { shorten.is_plain_or_saves(@book, word) }
   claim if @offer is some(offer) {
     offer.price < offer.plain_price
-      and (offer.left_out.size > 0 or offer.wording.any(word => @book.is_code(word)))
-      and every word in offer.wording { shorten.is_plain_or_saves(@book, word) }
+      and (offer.trim.left_out.size > 0 or offer.trim.wording.any(word => @book.is_code(word)))
+      and every word in offer.trim.wording { shorten.is_plain_or_saves(@book, word) }
   }
   // However long a visitor bargains, there's no more to remember than code words and small words.
   claim if @offer is some(offer) { offer.strikes.declined.size <= @book.phrases.size }
@@ -99,8 +104,7 @@ pub type Refusal =
   | in_approved_code(word: Text, code: Text)
 
 pub data Offer {
-  wording: List<WireWord>,
-  left_out: List<Text>,
+  trim: Trim,  // which leaves nothing out, if the book alone was used
   strikes: Strikes,
   price: Int,
   plain_price: Int,  // what the whole message costs with no substitutions
@@ -114,11 +118,12 @@ fn Offer.strikes_with(self, book: Book, words: [Text]) -> Strikes {
   }
 
   claim every word: Text {
-    result.kept.has(word) == (@strikes.kept.has(word) or (words.has(word) and @left_out.has(word)))
+    result.kept.has(word)
+      == (@strikes.kept.has(word) or (words.has(word) and @trim.left_out.has(word)))
   }
 
   codes = words.filter(word => @has_code(book, word))
-  small = words.filter(word => @left_out.has(word))
+  small = words.filter(word => @trim.left_out.has(word))
   Strikes {
     declined: @strikes.declined.union(Set.of(codes)),
     kept: @strikes.kept.union(Set.of(small)),
@@ -129,7 +134,7 @@ fn Offer.has_code(self, book: Book, text: Str) -> Bool {
   claim result == @uses_code(book, text)
 
   word = WireWord { text }
-  book.is_code(word) and @wording.has(word)
+  book.is_code(word) and @trim.wording.has(word)
 }
 
 pub data Receipt {
@@ -156,7 +161,7 @@ pub fn Visit.answer(edit self, request: Request) -> Reply {
       @quoted = none
       @address = words
       if offer is some(open) and @blank() is none {
-        @make_offer(open.wording, open.left_out, open.strikes)
+        @make_offer(open.trim, open.strikes)
       } else {
         @review()
       }
@@ -175,8 +180,8 @@ pub fn Visit.answer(edit self, request: Request) -> Reply {
     :trim => if @blank() is some(blank) { :wanted(blank) } else { @trim(Strikes {}) }
     :approve => {
       offer = @offer.take() else return :refused(:no_offer)
-      @wording = offer.wording
-      @left_out = offer.left_out
+      @wording = offer.trim.wording
+      @left_out = offer.trim.left_out
       :quote(@give_quote())
     }
     :reject => if @offer.take() is none { :refused(:no_offer) } else { :quote(@give_quote()) }
@@ -220,7 +225,7 @@ fn Visit.bargain(edit self, declined: Set<Text>) -> Reply {
   @wording = @book.plain_wording(@message)
   proof shorten.savings_add_up(@book, wording)
   proof shorten.savings_add_up(@book, @wording)
-  @make_offer(wording, [], Strikes { declined })
+  @make_offer(Trim { left_out: [], wording }, Strikes { declined })
 }
 
 // Whether TRIM would get an answer, and not a refusal.
@@ -252,32 +257,32 @@ fn Visit.trim(edit self, strikes: Strikes) -> Reply {
 
       // The whole message can't fit, or nothing would be left out. So the trim costs less.
       prove trim.is_trim_of(@book, strikes, @message, Trim { left_out: [], wording: @wording })
-      @make_offer(found.wording, found.left_out, strikes)
+      @make_offer(found, strikes)
     }
   }
 }
 
-fn Visit.make_offer(edit self, wording: [WireWord], left_out: [Text], strikes: Strikes) -> Reply {
+fn Visit.make_offer(edit self, take offered: Trim, strikes: Strikes) -> Reply {
   proved require @blank() is none and @quoted is none and @left_out.is_empty()
-  proved require trim.is_trim_of(@book, strikes, @message, Trim { left_out, wording })
-  proved require left_out.is_empty() or @message.size <= trim.max_words
-  proved require tariff.wording_price(wording) < tariff.wording_price(@wording)
+  proved require trim.is_trim_of(@book, strikes, @message, offered)
+  proved require offered.left_out.is_empty() or @message.size <= trim.max_words
+  proved require tariff.wording_price(offered.wording) < tariff.wording_price(@wording)
   proved require every word in strikes.kept { trim.is_small(word) }
-  proved require shorten.is_cheapest(@book, strikes.declined, @book.reading(wording), wording)
+  proved require shorten.is_cheapest(
+    @book,
+    strikes.declined,
+    @book.reading(offered.wording),
+    offered.wording,
+  )
   proved require every code in strikes.declined { @book.phrases.has(code) }
-  proved require left_out.size > 0 or wording.any(word => @book.is_code(word))
-  proved require every word in wording { shorten.is_plain_or_saves(@book, word) }
+  proved require offered.left_out.size > 0 or offered.wording.any(word => @book.is_code(word))
+  proved require every word in offered.wording { shorten.is_plain_or_saves(@book, word) }
   proved require every word in @wording { not @book.is_code(word) }
 
   proof no_more_than_the_book(@book, strikes.declined)
-  offer = Offer {
-    wording,
-    left_out,
-    strikes,
-    price: tariff.quote(@address, wording).pence,
-    plain_price: tariff.quote(@address, @wording).pence,
-  }
-
+  price = tariff.quote(@address, offered.wording).pence
+  plain_price = tariff.quote(@address, @wording).pence
+  offer = Offer { trim: offered, strikes, price, plain_price }
   @offer = offer
   :offer(offer)
 }
@@ -285,12 +290,12 @@ fn Visit.make_offer(edit self, wording: [WireWord], left_out: [Text], strikes: S
 fn Visit.decline(edit self, words: [Text]) -> Reply {
   offer = @offer else return :refused(:no_offer)
   for word in words {
-    if not (offer.has_code(@book, word) or offer.left_out.has(word)) {
+    if not (offer.has_code(@book, word) or offer.trim.left_out.has(word)) {
       return :refused(:not_offered(word))
     }
   }
 
-  if offer.left_out.is_empty() { return @bargain(offer.strikes.declined.union(Set.of(words))) }
+  if offer.trim.left_out.is_empty() { return @bargain(offer.strikes.declined.union(Set.of(words))) }
   @trim(offer.strikes_with(@book, words))
 }
 

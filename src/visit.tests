@@ -85,8 +85,8 @@ test "declined code words stay out until bargaining starts again" {
   _ = visit.answer(:bargain)
   _ = visit.answer(:decline(["BARLEY"]))
   expect visit.answer(:decline(["DAHLIA"])) is :offer(offer)
-    and wire.print(offer.wording) == "BADGER AT ONCE"
-  expect visit.answer(:bargain) is :offer(again) and wire.print(again.wording) == "BARLEY"
+    and wire.print(offer.trim.wording) == "BADGER AT ONCE"
+  expect visit.answer(:bargain) is :offer(again) and wire.print(again.trim.wording) == "BARLEY"
 }
 
 // The offer is BALLAD BEACON FLINT "BADGER" NOW.
@@ -100,7 +100,7 @@ fn with_long_offer() -> Visit {
 test "several code words can be struck out at once" {
   var visit = with_long_offer()
   expect visit.answer(:decline(["FLINT", "BEACON"])) is :offer(offer)
-    and wire.print(offer.wording) == `BANJO MONEY DAHLIA LOVE TO ALL "BADGER" NOW`
+    and wire.print(offer.trim.wording) == `BANJO MONEY DAHLIA LOVE TO ALL "BADGER" NOW`
 }
 
 test "a code word that's named many times in a strike is remembered once" {

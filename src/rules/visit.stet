@@ -97,7 +97,7 @@ spec fn keeps_offer_rules(before: Visit, request: Request, reply: Reply, after: 
   next_offer_is_best = if request is :decline(words)
       and before.offer is some(offer)
       and reply is not :refused(_) {
-    if offer.left_out.is_empty() {
+    if offer.trim.left_out.is_empty() {
       after.has_cheapest(reply, offer.strikes.declined.union(Set.of(words)))
     } else {
       after.has_best_trim(reply, offer.strikes_with(after.book, words))
@@ -115,10 +115,7 @@ spec fn keeps_offer_rules(before: Visit, request: Request, reply: Reply, after: 
   // An open offer outlasts QUOTE and a new address, so YES approves the wording that they saw.
   offer_lasts = if request is :address(_) | :quote {
     if before.offer is some(open) and after.address.size > 0 {
-      reply is :offer(offer)
-        and offer.wording == open.wording
-        and offer.left_out == open.left_out
-        and offer.strikes == open.strikes
+      reply is :offer(offer) and offer.trim == open.trim and offer.strikes == open.strikes
     } else {
       reply is not :offer(_)
     }
@@ -135,24 +132,22 @@ spec fn keeps_offer_rules(before: Visit, request: Request, reply: Reply, after: 
     and offer_ends
 }
 
-spec fn Offer.as_trim(self) -> Trim { Trim { left_out: @left_out, wording: @wording } }
-
 spec fn Offer.uses_code(self, book: Book, code: Str) -> Bool {
-  any word in @wording { word.text == code and book.is_code(word) }
+  any word in @trim.wording { word.text == code and book.is_code(word) }
 }
 
 // Whether the open offer uses `word` as a code word, or leaves it out.
 spec fn Visit.is_on_offer(self, word: Text) -> Bool {
-  @offer is some(offer) and (offer.uses_code(@book, word) or offer.left_out.has(word))
+  @offer is some(offer) and (offer.uses_code(@book, word) or offer.trim.left_out.has(word))
 }
 
 // If there's no offer to make, the visitor's own words are the cheapest.
 spec fn Visit.has_cheapest(self, reply: Reply, declined: Set<Text>) -> Bool {
   match reply {
-    :offer(offer) => offer.left_out.is_empty()
+    :offer(offer) => offer.trim.left_out.is_empty()
       and offer.strikes.declined == declined
       and offer.strikes.kept.is_empty()
-      and shorten.is_cheapest(@book, declined, @message, offer.wording)
+      and shorten.is_cheapest(@book, declined, @message, offer.trim.wording)
     :no_saving(_) => shorten.is_cheapest(@book, declined, @message, @wording)
     else => false
   }
@@ -161,8 +156,8 @@ spec fn Visit.has_cheapest(self, reply: Reply, declined: Set<Text>) -> Bool {
 // If nothing has to be left out, the reply is the one that bargaining gives.
 spec fn Visit.has_best_trim(self, reply: Reply, strikes: Strikes) -> Bool {
   match reply {
-    :offer(offer) if offer.left_out.size > 0 => offer.strikes == strikes
-      and trim.is_best_fit(@book, strikes, @message, @address, @purse, offer.as_trim())
+    :offer(offer) if offer.trim.left_out.size > 0 => offer.strikes == strikes
+      and trim.is_best_fit(@book, strikes, @message, @address, @purse, offer.trim)
     :offer(offer) => offer.price <= @purse and @has_cheapest(reply, strikes.declined)
     :no_saving(quote) => quote.pence <= @purse and @has_cheapest(reply, strikes.declined)
     else => false
@@ -186,8 +181,8 @@ spec fn keeps_approval_rules(before: Visit, request: Request, reply: Reply, afte
   // Code words only get onto the form, and words are only left out, when the visitor approves the
   // offer that does so. For a cut, see keeps_cut_rules.
   needs_approval = if request is :approve and before.offer is some(offer) {
-    after.wording == offer.wording
-      and after.left_out == offer.left_out
+    after.wording == offer.trim.wording
+      and after.left_out == offer.trim.left_out
       and reply is :quote(quote)
       and quote.pence == offer.price
   } else {
@@ -282,7 +277,8 @@ spec fn Visit.has_reason_to_refuse(self, request: Request) -> Bool {
     :decline(words) => {
       offer = @offer else return true
       (not every word in words { @is_on_offer(word) })
-        or (offer.left_out.size > 0 and not @has_trim_that_fits(offer.strikes_with(@book, words)))
+        or (offer.trim.left_out.size > 0
+          and not @has_trim_that_fits(offer.strikes_with(@book, words)))
     }
     :send => @offer is not none or (@quoted is some(pence) and pence > @purse)
   }
