@@ -26,39 +26,19 @@ pub unique type Visit {
   claim trim.is_split(@message, @book.reading(@wording), @left_out)
   claim every word in @left_out { trim.is_small(word) }
   claim @left_out.is_empty() or @left_out.size < @message.size
-  claim if @quoted is some(pence) { pence == tariff.telegram_price(@address, @wording) }
-  claim if @quoted is not none or @offer is not none { @address.size > 0 and @message.size > 0 }
-  claim @quoted is none or @offer is none
-  claim if @offer is some(offer) {
-    trim.is_trim_of(@book, offer.strikes, @message, offer.trim)
-      and (offer.trim.left_out.is_empty() or @message.size <= trim.max_words)
-  }
-  claim if @offer is some(offer) {
-    shorten.is_cheapest(
-      @book,
-      offer.strikes.declined,
-      @book.reading(offer.trim.wording),
-      offer.trim.wording,
-    )
-      and @left_out.is_empty()
-      and offer.price == tariff.telegram_price(@address, offer.trim.wording)
-      and offer.plain_price == tariff.telegram_price(@address, @wording)
-      and every word in @wording { not @book.is_code(word) }
-  }
   // No word is charged for inverted commas that it doesn't need, and every code word saves money.
   claim every word in @wording { shorten.is_plain_or_saves(@book, word) }
+  // Only a form that's filled in has a quote or an offer, and never both.
+  claim if @quoted is not none or @offer is not none { @address.size > 0 and @message.size > 0 }
+  claim @quoted is none or @offer is none
+  claim if @quoted is some(pence) { pence == tariff.telegram_price(@address, @wording) }
+  // An open offer is a cheaper way to send the message, which is on the form as it was written.
   claim if @offer is some(offer) {
-    offer.price < offer.plain_price
-      and (offer.trim.left_out.size > 0 or offer.trim.wording.any(word => @book.is_code(word)))
-      and every word in offer.trim.wording { shorten.is_plain_or_saves(@book, word) }
-  }
-  // However long a visitor bargains, there's no more to remember than code words and small words.
-  claim if @offer is some(offer) { offer.strikes.declined.size <= @book.phrases.size }
-  claim if @offer is some(offer) {
-    every code in offer.strikes.declined { @book.phrases.has(code) }
-  }
-  claim if @offer is some(offer) {
-    every word in offer.strikes.kept { trim.is_small(word) }
+    is_as_written(@book, @wording, @left_out)
+      and is_cheapest_trim(@book, offer.strikes, @message, offer.trim)
+      and saves_money(@book, offer.trim, @wording)
+      and offer.has_right_prices(@address, @wording)
+      and offer.remembers_little(@book)
   }
 
 pub fn Visit.new(book: Book, allowance: Size) -> Visit {
@@ -241,9 +221,7 @@ fn Visit.best_trim(self, strikes: Strikes) -> Outcome {
 
 // Like bargaining, this puts the whole message back on the form, unless it's refused.
 fn Visit.trim(edit self, strikes: Strikes) -> Reply {
-  proved require @blank() is none
-  proved require every code in strikes.declined { @book.phrases.has(code) }
-  proved require every word in strikes.kept { trim.is_small(word) }
+  proved require @blank() is none and are_known(@book, strikes)
 
   if @message.size > trim.max_words { return :refused(:too_long_to_trim) }
   match @best_trim(strikes) {
@@ -263,21 +241,9 @@ fn Visit.trim(edit self, strikes: Strikes) -> Reply {
 }
 
 fn Visit.make_offer(edit self, take offered: Trim, strikes: Strikes) -> Reply {
-  proved require @blank() is none and @quoted is none and @left_out.is_empty()
-  proved require trim.is_trim_of(@book, strikes, @message, offered)
-  proved require offered.left_out.is_empty() or @message.size <= trim.max_words
-  proved require tariff.wording_price(offered.wording) < tariff.wording_price(@wording)
-  proved require every word in strikes.kept { trim.is_small(word) }
-  proved require shorten.is_cheapest(
-    @book,
-    strikes.declined,
-    @book.reading(offered.wording),
-    offered.wording,
-  )
-  proved require every code in strikes.declined { @book.phrases.has(code) }
-  proved require offered.left_out.size > 0 or offered.wording.any(word => @book.is_code(word))
-  proved require every word in offered.wording { shorten.is_plain_or_saves(@book, word) }
-  proved require every word in @wording { not @book.is_code(word) }
+  proved require @blank() is none and @quoted is none and is_as_written(@book, @wording, @left_out)
+  proved require is_cheapest_trim(@book, strikes, @message, offered)
+  proved require saves_money(@book, offered, @wording) and are_known(@book, strikes)
 
   proof no_more_than_the_book(@book, strikes.declined)
   price = tariff.quote(@address, offered.wording).pence

@@ -132,6 +132,36 @@ spec fn keeps_offer_rules(before: Visit, request: Request, reply: Reply, after: 
     and offer_ends
 }
 
+// Whether `offered` is a trim that the strikes allow, with the cheapest wording of the words that
+// stay. A message that's too long to trim can only be offered whole.
+spec fn is_cheapest_trim(book: Book, strikes: Strikes, message: [Text], offered: Trim) -> Bool {
+  trim.is_trim_of(book, strikes, message, offered)
+    and shorten.is_cheapest(book, strikes.declined, book.reading(offered.wording), offered.wording)
+    and (offered.left_out.is_empty() or message.size <= trim.max_words)
+}
+
+// Whether `offered` costs less than `plain`, by leaving words out or by code words that each save.
+spec fn saves_money(book: Book, offered: Trim, plain: [WireWord]) -> Bool {
+  tariff.wording_price(offered.wording) < tariff.wording_price(plain)
+    and (offered.left_out.size > 0 or offered.wording.any(word => book.is_code(word)))
+    and every word in offered.wording { shorten.is_plain_or_saves(book, word) }
+}
+
+spec fn Offer.has_right_prices(self, address: [Text], plain: [WireWord]) -> Bool {
+  @price == tariff.telegram_price(address, @trim.wording)
+    and @plain_price == tariff.telegram_price(address, plain)
+}
+
+// However long a visitor bargains, there's no more to remember than code words and small words.
+spec fn Offer.remembers_little(self, book: Book) -> Bool {
+  are_known(book, @strikes) and @strikes.declined.size <= book.phrases.size
+}
+
+spec fn are_known(book: Book, strikes: Strikes) -> Bool {
+  (every code in strikes.declined { book.phrases.has(code) })
+    and every word in strikes.kept { trim.is_small(word) }
+}
+
 spec fn Offer.uses_code(self, book: Book, code: Str) -> Bool {
   any word in @trim.wording { word.text == code and book.is_code(word) }
 }
@@ -175,8 +205,7 @@ spec fn Visit.has_trim_that_fits(self, strikes: Strikes) -> Bool {
 
 spec fn keeps_approval_rules(before: Visit, request: Request, reply: Reply, after: Visit) -> Bool {
   is_unchanged = after.wording == before.wording and after.left_out == before.left_out
-  is_as_written = after.left_out.is_empty()
-    and every word in after.wording { not after.book.is_code(word) }
+  is_plain = is_as_written(after.book, after.wording, after.left_out)
 
   // Code words only get onto the form, and words are only left out, when the visitor approves the
   // offer that does so. For a cut, see keeps_cut_rules.
@@ -186,7 +215,7 @@ spec fn keeps_approval_rules(before: Visit, request: Request, reply: Reply, afte
       and reply is :quote(quote)
       and quote.pence == offer.price
   } else {
-    request is :cut(_) or is_unchanged or is_as_written
+    request is :cut(_) or is_unchanged or is_plain
   }
 
   // What they approved stays until they write a new message, bargain or trim again, or send it.
@@ -198,9 +227,14 @@ spec fn keeps_approval_rules(before: Visit, request: Request, reply: Reply, afte
 
   // Writing a message, bargaining or trimming leaves just their own words on the form, and all of
   // them.
-  approval_ends = if request is :message(_) or reply is :offer(_) | :no_saving(_) { is_as_written }
+  approval_ends = if request is :message(_) or reply is :offer(_) | :no_saving(_) { is_plain }
 
   needs_approval and approval_lasts and approval_ends
+}
+
+// Whether a form has no code word, and leaves nothing out.
+spec fn is_as_written(book: Book, wording: [WireWord], left_out: [Text]) -> Bool {
+  left_out.is_empty() and every word in wording { not book.is_code(word) }
 }
 
 // ---- Cuts
