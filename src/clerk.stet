@@ -172,7 +172,7 @@ fn refuse(refusal: Refusal, visit: Visit) -> Text {
     :offer_is_open => "First tell me if you approve my suggestion: YES or NO?"
     :no_offer if has_approved_trim(visit) => "I have no suggestion waiting."
     :no_offer => "I have no suggestion waiting. Type BARGAIN if you'd like one."
-    :not_offered(code) => "{code} isn't one of the code words that I suggested."
+    :not_offered(word) => "{word} isn't one of the code words that I suggested."
     :no_trim_fits(price) =>
       "No trim fits, I'm afraid. The lowest price is {price}d, and you have {visit.purse}d."
     :too_long_to_trim => "I can't trim a message of more than {trim.max_words} words."

@@ -13,7 +13,7 @@ pub fn parse(line: Str) -> Command fails Mistake {
   claim if succeeds and result is :request(:reject) { line.trim().upper_ascii() == "NO" }
 
   // A strike with no word would have the clerk bargain again.
-  claim if succeeds and result is :request(:decline(codes)) { codes.size > 0 }
+  claim if succeeds and result is :request(:decline(named)) { named.size > 0 }
 
   // A cut with no word would end the offer.
   claim if succeeds and result is :request(:cut(named)) { named.size > 0 }

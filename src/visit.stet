@@ -76,7 +76,7 @@ pub type Refusal =
   | over_budget(price: Int)
   | offer_is_open
   | no_offer
-  | not_offered(code: Text)
+  | not_offered(word: Text)
   | no_trim_fits(lowest_price: Int)
   | too_long_to_trim
   | not_in_message(word: Text)
@@ -102,8 +102,9 @@ fn Offer.strikes_with(self, book: Book, words: [Text]) -> Strikes {
       == (@strikes.kept.has(word) or (words.has(word) and @trim.left_out.has(word)))
   }
 
-  codes = words.filter(word => @has_code(book, word))
-  small = words.filter(word => @trim.left_out.has(word))
+  named = Set.of(words).keys()  // A word that's named many times is only looked for once.
+  codes = named.filter(word => @has_code(book, word))
+  small = named.filter(word => @trim.left_out.has(word))
   Strikes {
     declined: @strikes.declined.union(Set.of(codes)),
     kept: @strikes.kept.union(Set.of(small)),
@@ -156,7 +157,7 @@ pub fn Visit.answer(edit self, request: Request) -> Reply {
     }
     :cut(words) => if @message.is_empty() { @review() } else { @cut(words) }
     :quote => @review()
-    :bargain => if @blank() is some(blank) { :wanted(blank) } else { @bargain(Set()) }
+    :bargain => if @blank() is some(blank) { :wanted(blank) } else { @bargain(Strikes {}) }
     :trim => if @blank() is some(blank) { :wanted(blank) } else { @trim(Strikes {}) }
     :approve => {
       offer = @offer.take() else return :refused(:no_offer)
@@ -165,7 +166,7 @@ pub fn Visit.answer(edit self, request: Request) -> Reply {
       :quote(@give_quote())
     }
     :reject => if @offer.take() is none { :refused(:no_offer) } else { :quote(@give_quote()) }
-    :decline(codes) => @decline(codes)
+    :decline(words) => @decline(words)
     :send => @send()
   }
 }
@@ -189,14 +190,13 @@ fn Visit.give_quote(edit self) -> Quote {
 }
 
 // Takes any code words off the form, so that turning the offer down leaves the visitor's own words.
-fn Visit.bargain(edit self, declined: Set<Text>) -> Reply {
-  proved require @blank() is none
-  proved require every code in declined { @book.phrases.has(code) }
+fn Visit.bargain(edit self, strikes: Strikes) -> Reply {
+  proved require @blank() is none and are_known(@book, strikes)
 
   @quoted = none
   @offer = none
   @left_out = []
-  wording = shorten.cheapest(@book, declined, @message)
+  wording = shorten.cheapest(@book, strikes.declined, @message)
   if not wording.any(word => @book.is_code(word)) {
     @wording = wording
     return :no_saving(@give_quote())
@@ -205,7 +205,9 @@ fn Visit.bargain(edit self, declined: Set<Text>) -> Reply {
   @wording = @book.plain_wording(@message)
   proof shorten.savings_add_up(@book, wording)
   proof shorten.savings_add_up(@book, @wording)
-  @make_offer(Trim { left_out: [], wording }, Strikes { declined })
+
+  // No strike from this offer leads to a trim, so there's no need to remember the kept words.
+  @make_offer(Trim { left_out: [], wording }, Strikes { declined: strikes.declined })
 }
 
 // Whether TRIM would get an answer, and not a refusal.
@@ -226,7 +228,7 @@ fn Visit.trim(edit self, strikes: Strikes) -> Reply {
   if @message.size > trim.max_words { return :refused(:too_long_to_trim) }
   match @best_trim(strikes) {
     :too_dear(price) => :refused(:no_trim_fits(price))
-    :fits(found) if found.left_out.is_empty() => @bargain(strikes.declined)
+    :fits(found) if found.left_out.is_empty() => @bargain(strikes)
     :fits(found) => {
       @quoted = none
       @offer = none
@@ -261,8 +263,8 @@ fn Visit.decline(edit self, words: [Text]) -> Reply {
     }
   }
 
-  if offer.trim.left_out.is_empty() { return @bargain(offer.strikes.declined.union(Set.of(words))) }
-  @trim(offer.strikes_with(@book, words))
+  strikes = offer.strikes_with(@book, words)
+  if offer.trim.left_out.is_empty() { @bargain(strikes) } else { @trim(strikes) }
 }
 
 // Whether a cut of some one word would be accepted, and would lower the price.

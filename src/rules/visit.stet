@@ -324,7 +324,7 @@ spec fn Visit.is_true_reason(self, request: Request, refusal: Refusal) -> Bool {
       request is :send and price == tariff.telegram_price(@address, @wording) and price > @purse
     :offer_is_open => request is :send and @offer is not none
     :no_offer => request is :approve | :reject | :decline(_) and @offer is none
-    :not_offered(code) => request is :decline(codes) and codes.has(code) and not @is_on_offer(code)
+    :not_offered(word) => request is :decline(words) and words.has(word) and not @is_on_offer(word)
     :no_trim_fits(price) => price > @purse and match request {
       :trim => trim.is_lowest_price(@book, Strikes {}, @message, @address, price)
       :decline(words) => @offer is some(offer)
