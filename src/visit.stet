@@ -102,13 +102,13 @@ fn Offer.strikes_with(self, book: Book, words: [Text]) -> Strikes {
       == (@strikes.kept.has(word) or (words.has(word) and @trim.left_out.has(word)))
   }
 
-  named = Set.of(words).keys()  // A word that's named many times is only looked for once.
-  codes = named.filter(word => @has_code(book, word))
-  small = named.filter(word => @trim.left_out.has(word))
-  Strikes {
-    declined: @strikes.declined.union(Set.of(codes)),
-    kept: @strikes.kept.union(Set.of(small)),
+  var strikes = @strikes
+  for word in Set.of(words) {  // A word that's named many times is only looked for once.
+    if @has_code(book, word) { strikes.declined.add(word) }
+    if @trim.left_out.has(word) { strikes.kept.add(word) }
   }
+
+  strikes
 }
 
 fn Offer.has_code(self, book: Book, text: Str) -> Bool {
@@ -148,11 +148,7 @@ pub fn Visit.answer(edit self, request: Request) -> Reply {
       }
     }
     :message(words) => {
-      @quoted = none
-      @offer = none
-      @message = words
-      @wording = @book.plain_wording(words)
-      @left_out = []
+      @start_again(@book.plain_wording(words), new_message: words)
       @review()
     }
     :cut(words) => if @message.is_empty() { @review() } else { @cut(words) }
@@ -175,6 +171,19 @@ fn Visit.blank(self) -> Blank? {
   if @address.is_empty() { :address } else if @message.is_empty() { :message } else { none }
 }
 
+// Puts the whole message on the form, which ends any quote or offer, and whatever was approved.
+// `plain` is its wording with no code. The caller passes that, since it may have it already.
+fn Visit.start_again(edit self, take plain: List<WireWord>, take new_message: List<Text>? = none) {
+  proved require @book.reading(plain) == (new_message else @message)
+  proved require every word in plain { @book.is_plain(word) }
+
+  @quoted = none
+  @offer = none
+  @left_out = []
+  @wording = plain
+  if take new_message is some(words) { @message = words }
+}
+
 // Says where things stand.
 fn Visit.review(edit self) -> Reply {
   if @blank() is some(blank) { return :wanted(blank) }
@@ -193,16 +202,13 @@ fn Visit.give_quote(edit self) -> Quote {
 fn Visit.bargain(edit self, strikes: Strikes) -> Reply {
   proved require @blank() is none and are_known(@book, strikes)
 
-  @quoted = none
-  @offer = none
-  @left_out = []
   wording = shorten.cheapest(@book, strikes.declined, @message)
   if not wording.any(word => @book.is_code(word)) {
-    @wording = wording
+    @start_again(wording)
     return :no_saving(@give_quote())
   }
 
-  @wording = @book.plain_wording(@message)
+  @start_again(@book.plain_wording(@message))
   proof shorten.savings_add_up(@book, wording)
   proof shorten.savings_add_up(@book, @wording)
 
@@ -230,10 +236,7 @@ fn Visit.trim(edit self, strikes: Strikes) -> Reply {
     :too_dear(price) => :refused(:no_trim_fits(price))
     :fits(found) if found.left_out.is_empty() => @bargain(strikes)
     :fits(found) => {
-      @quoted = none
-      @offer = none
-      @left_out = []
-      @wording = @book.plain_wording(@message)
+      @start_again(@book.plain_wording(@message))
 
       // The whole message can't fit, or nothing would be left out. So the trim costs less.
       prove trim.is_trim_of(@book, strikes, @message, Trim { left_out: [], wording: @wording })

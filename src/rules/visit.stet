@@ -97,10 +97,12 @@ spec fn keeps_offer_rules(before: Visit, request: Request, reply: Reply, after: 
   next_offer_is_best = if request is :decline(words)
       and before.offer is some(offer)
       and reply is not :refused(_) {
+    strikes = offer.strikes_with(after.book, words)
     if offer.trim.left_out.is_empty() {
-      after.has_cheapest(reply, offer.strikes.declined.union(Set.of(words)))
+      strikes.declined == offer.strikes.declined.union(Set.of(words))
+        and after.has_cheapest(reply, strikes.declined)
     } else {
-      after.has_best_trim(reply, offer.strikes_with(after.book, words))
+      after.has_best_trim(reply, strikes)
     }
   }
 
