@@ -1,4 +1,6 @@
-// Everything that the clerk says. Lines end in LF here, and talk.stet turns that into CR LF.
+// Everything that the clerk says. Which advice to give is chosen in advice.stet. Lines end in LF
+// here, and talk.stet turns that into CR LF.
+import ./advice { Advice, Remedy }
 import ./book { Book }
 import ./command { Mistake }
 import ./paper
@@ -54,17 +56,19 @@ pub fn correct(mistake: Mistake) -> Text {
 
 // `visit` is as the reply left it.
 pub fn announce(reply: Reply, visit: Visit) -> Text {
+  var speech = describe(reply, visit)
+  if advice.choose(reply, visit) is some(chosen) { speech.add(advise(chosen)) }
+  speech
+}
+
+fn describe(reply: Reply, visit: Visit) -> Text {
   match reply {
     :wanted(blank) => ask_for(blank)
-    :quote(quote) => {
-      has_code = visit.wording.any(word => visit.book.is_code(word))
-      give_quote(quote, visit, can_bargain: not has_code and not has_approved_trim(visit))
-    }
+    :quote(quote) => describe_quote(quote, visit)
     :offer(offer) if offer.trim.left_out.is_empty() => make_offer(offer, visit)
     :offer(offer) => offer_trim(offer, visit)
-    :no_saving(quote) =>
-      "The book can save you nothing more.\n{give_quote(quote, visit, can_bargain: false)}"
-    :refused(refusal) => refuse(refusal, visit)
+    :no_saving(quote) => "The book can save you nothing more.\n{describe_quote(quote, visit)}"
+    :refused(refusal) => describe_refusal(refusal, visit)
     :sent(receipt) => """
       Tap, tap, tap... and it's gone!
 
@@ -74,9 +78,6 @@ pub fn announce(reply: Reply, visit: Visit) -> Text {
       """
   }
 }
-
-// The clerk doesn't suggest BARGAIN while this holds, since that would put the words back.
-fn has_approved_trim(visit: Visit) -> Bool { not visit.left_out.is_empty() }
 
 fn what_next(purse: Size) -> Text {
   if purse < tariff.lowest_price { return "That won't buy another, so type BYE to leave." }
@@ -88,7 +89,7 @@ table ask_for(blank: Blank) -> Str {
   :message => "What's the message? Type SAY and your words, such as: SAY Arrived safely"
 }
 
-fn give_quote(quote: Quote, visit: Visit, can_bargain: Bool) -> Text {
+fn describe_quote(quote: Quote, visit: Visit) -> Text {
   note = if visit.wording.any(word => word.is_quoted) {
     "\nInverted commas show that your word isn't code. They count as a word."
   } else {
@@ -100,32 +101,7 @@ fn give_quote(quote: Quote, visit: Visit, can_bargain: Bool) -> Text {
     {paper.field("Message", wire.print(visit.wording))}{paper.left_out_line(visit.left_out)}{note}
     I count {quote.address_words.with_noun("word", "words")} in the address and {quote.message_words} in the message.
     With handling, that comes to {quote.pence}d, and you have {visit.purse}d.
-    {advise(quote, visit, can_bargain)}
     """
-}
-
-fn advise(quote: Quote, visit: Visit, can_bargain: Bool) -> Text {
-  purse = visit.purse
-  if quote.pence <= purse {
-    if not can_bargain { return "Type SEND to send it." }
-    return "Type SEND to send it, or BARGAIN and I'll try to make it cheaper."
-  }
-
-  short = "You're {quote.pence - purse}d short"
-  price_with_one_word = quote.pence - (quote.message_words - 1) * tariff.message_rate
-  if purse < tariff.lowest_price {
-    "{short}, and the cheapest telegram is {tariff.lowest_price}d. Type BYE to leave."
-  } else if purse < price_with_one_word {
-    "{short}, and the address is too long. Type TO and a shorter one."
-  } else if can_bargain {
-    "{short}. Type BARGAIN and I'll try to make it cheaper."
-  } else if visit.can_trim() {
-    "{short}. Type TRIM and I'll see which small words we can spare."
-  } else if visit.can_cut_for_less() {
-    "{short}, I'm afraid. CUT a word out, or SAY it in fewer words."
-  } else {
-    "{short}, I'm afraid. SAY it in fewer or shorter words."
-  }
 }
 
 fn make_offer(offer: Offer, visit: Visit) -> Text {
@@ -165,32 +141,44 @@ fn ask_approval(offer: Offer, purse: Size) -> Text {
     """
 }
 
-fn refuse(refusal: Refusal, visit: Visit) -> Text {
+fn describe_refusal(refusal: Refusal, visit: Visit) -> Text {
   match refusal {
     :over_budget(price) =>
       "No credit, I'm afraid. That costs {price}d, and you have {visit.purse}d."
     :offer_is_open => "First tell me if you approve my suggestion: YES or NO?"
-    :no_offer if has_approved_trim(visit) => "I have no suggestion waiting."
-    :no_offer => "I have no suggestion waiting. Type BARGAIN if you'd like one."
+    :no_offer => "I have no suggestion waiting."
     :not_offered(word) => "{word} isn't one of the code words that I suggested."
     :no_trim_fits(price) =>
       "No trim fits, I'm afraid. The lowest price is {price}d, and you have {visit.purse}d."
     :too_long_to_trim => "I can't trim a message of more than {trim.max_words} words."
     :not_in_message(word) => "{word} isn't one of the words that you wrote in your message."
     :nothing_left => "That would leave no word to send."
-    :in_approved_code(word, code) =>
-      "{word} is part of {code}, a code word that you approved.\n{how_to_cut_from_code(visit)}"
+    :in_approved_code(word, code) => "{word} is part of {code}, a code word that you approved."
   }
 }
 
-// BARGAIN and TRIM both take the code words off the form.
-fn how_to_cut_from_code(visit: Visit) -> Str {
-  if not has_approved_trim(visit) {
-    "Type BARGAIN to start again, and CUT it before you say YES."
-  } else if visit.can_trim() {
-    "Type TRIM to start again, and CUT it before you say YES."
-  } else {
-    "To lose it, SAY your message again."
+// Advice follows the rest of the reply, so it begins with a new line or a space.
+fn advise(chosen: Advice) -> Text {
+  match chosen {
+    :send => "\nType SEND to send it."
+    :send_or_bargain => "\nType SEND to send it, or BARGAIN and I'll try to make it cheaper."
+    :short(pence, remedy) => "\n{describe_shortfall(pence, remedy)}"
+    :ask_for_offer => " Type BARGAIN if you'd like one."
+    :bargain_again => "\nType BARGAIN to start again, and CUT it before you say YES."
+    :trim_again => "\nType TRIM to start again, and CUT it before you say YES."
+    :say_again => "\nTo lose it, SAY your message again."
+  }
+}
+
+fn describe_shortfall(pence: Int, remedy: Remedy) -> Text {
+  short = "You're {pence}d short"
+  match remedy {
+    :leave => "{short}, and the cheapest telegram is {tariff.lowest_price}d. Type BYE to leave."
+    :shorten_address => "{short}, and the address is too long. Type TO and a shorter one."
+    :bargain => "{short}. Type BARGAIN and I'll try to make it cheaper."
+    :trim => "{short}. Type TRIM and I'll see which small words we can spare."
+    :cut => "{short}, I'm afraid. CUT a word out, or SAY it in fewer words."
+    :reword => "{short}, I'm afraid. SAY it in fewer or shorter words."
   }
 }
 

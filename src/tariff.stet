@@ -8,6 +8,11 @@ pub const letters_per_word = 10
 pub const figures_per_word = 5
 pub const lowest_price = handling_fee + address_rate + message_rate
 
+// The least that a telegram to an address can cost, since a message counts as at least one word.
+pub fn lowest_price_to(address_words: Int) -> Int {
+  handling_fee + address_words * address_rate + message_rate
+}
+
 // How many words `text` counts as. A long word counts as several, which limits what's saved by
 // running words together.
 pub fn chargeable_words(text: Str) -> Size {
