@@ -5,9 +5,9 @@ import ./book { Book }
 import ./command { Mistake }
 import ./paper
 import ./tariff { Quote }
-import ./trim
+import ./trim { Trim }
 import ./visit { Blank, Offer, Refusal, Reply, Visit }
-import ./wire
+import ./wire { WireWord }
 
 pub fn greeting(allowance: Size) -> Text {
   """
@@ -65,8 +65,7 @@ fn describe(reply: Reply, visit: Visit) -> Text {
   match reply {
     :wanted(blank) => ask_for(blank)
     :quote(quote) => describe_quote(quote, visit)
-    :offer(offer) if offer.trim.left_out.is_empty() => make_offer(offer, visit)
-    :offer(offer) => offer_trim(offer, visit)
+    :offer(offer) => describe_offer(offer, visit)
     :no_saving(quote) => "The book can save you nothing more.\n{describe_quote(quote, visit)}"
     :refused(refusal) => describe_refusal(refusal, visit)
     :sent(receipt) => """
@@ -104,41 +103,39 @@ fn describe_quote(quote: Quote, visit: Visit) -> Text {
     """
 }
 
-fn make_offer(offer: Offer, visit: Visit) -> Text {
-  codes = code_words(offer, visit.book)
-  example = codes.first() else panic("an offer that leaves nothing out has a code word")
+fn describe_offer(offer: Offer, visit: Visit) -> Text {
+  Trim { wording, left_out } = offer.trim
+  codes = code_words(wording, visit.book)
+  entries = codes.map(code => "\n" + book_entry(visit.book, code))
+
+  // An offer that leaves words out is introduced differently, and shows how the rest will read.
+  (opening, reading_line, how_to_strike) = if left_out.first() is some(small_word) {
+    (
+      "Let me see which small words we can spare...",
+      "\n" + paper.field("Reading", visit.book.expand(wording).join(" ")),
+      "To keep a small word, or strike out a code word, name it: NO {small_word}",
+    )
+  } else {
+    code = codes.first() else panic("an offer that leaves nothing out has a code word")
+    (
+      "Let me see what the merchant's book has for us...",
+      "",
+      "To strike out just one code word, name it: NO {code}",
+    )
+  }
+
   """
-    Let me see what the merchant's book has for us...
-    {codes.map(code => book_entry(visit.book, code)).join("\n")}
+    {opening}{paper.left_out_line(left_out)}{entries.join("")}
 
-    {paper.field("Message", wire.print(offer.trim.wording))}
-    {ask_approval(offer, visit.purse)}
-    To strike out just one code word, name it: NO {example}
-    """
-}
-
-fn offer_trim(offer: Offer, visit: Visit) -> Text {
-  entries = code_words(offer, visit.book).map(code => "\n" + book_entry(visit.book, code))
-  """
-    Let me see which small words we can spare...
-    {paper.field("Left out", offer.trim.left_out.join(" "))}{entries.join("")}
-
-    {paper.field("Message", wire.print(offer.trim.wording))}
-    {paper.field("Reading", visit.book.expand(offer.trim.wording).join(" "))}
-    {ask_approval(offer, visit.purse)}
-    To keep a small word, or strike out a code word, name it: NO {offer.trim.left_out[0]}
-    """
-}
-
-fn code_words(offer: Offer, book: Book) -> List<Text> {
-  Set.of(offer.trim.wording.filter(word => book.is_code(word)).map(word => word.text)).keys()
-}
-
-fn ask_approval(offer: Offer, purse: Size) -> Text {
-  """
-    That would be {offer.price}d in place of {offer.plain_price}d, and you have {purse}d.
+    {paper.field("Message", wire.print(wording))}{reading_line}
+    That would be {offer.price}d in place of {offer.plain_price}d, and you have {visit.purse}d.
     Type YES to approve, or NO to keep your own words.
+    {how_to_strike}
     """
+}
+
+fn code_words(wording: [WireWord], book: Book) -> List<Text> {
+  Set.of(wording.filter(word => book.is_code(word)).map(word => word.text)).keys()
 }
 
 fn describe_refusal(refusal: Refusal, visit: Visit) -> Text {
@@ -162,7 +159,7 @@ fn advise(chosen: Advice) -> Text {
   match chosen {
     :send => "\nType SEND to send it."
     :send_or_bargain => "\nType SEND to send it, or BARGAIN and I'll try to make it cheaper."
-    :short(pence, remedy) => "\n{describe_shortfall(pence, remedy)}"
+    :short(pence, remedy) => describe_shortfall(pence, remedy)
     :ask_for_offer => " Type BARGAIN if you'd like one."
     :bargain_again => "\nType BARGAIN to start again, and CUT it before you say YES."
     :trim_again => "\nType TRIM to start again, and CUT it before you say YES."
@@ -171,7 +168,7 @@ fn advise(chosen: Advice) -> Text {
 }
 
 fn describe_shortfall(pence: Int, remedy: Remedy) -> Text {
-  short = "You're {pence}d short"
+  short = "\nYou're {pence}d short"
   match remedy {
     :leave => "{short}, and the cheapest telegram is {tariff.lowest_price}d. Type BYE to leave."
     :shorten_address => "{short}, and the address is too long. Type TO and a shorter one."
