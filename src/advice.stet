@@ -22,11 +22,8 @@ pub fn choose(reply: Reply, visit: Visit) -> Advice? {
   match reply {
     :quote(quote) | :no_saving(quote) if quote.pence > visit.purse =>
       :short(quote.pence - visit.purse, remedy(reply, quote, visit))
-    :quote(_) | :no_saving(_) => if is_worth_bargaining(reply, visit) {
-      :send_or_bargain
-    } else {
-      :send
-    }
+    :quote(_) | :no_saving(_) if is_worth_bargaining(reply, visit) => :send_or_bargain
+    :quote(_) | :no_saving(_) => :send
     :refused(:no_offer) if is_worth_bargaining(reply, visit) => :ask_for_offer
     :refused(:in_approved_code(_, _)) if is_worth_bargaining(reply, visit) => :bargain_again
     :refused(:in_approved_code(_, _)) => if visit.can_trim() { :trim_again } else { :say_again }
