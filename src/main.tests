@@ -7,6 +7,15 @@ fn with_server(scenario: fn()) {
   scenarios.run(main, settings: ["--listen", "127.0.0.1:8090"], scenario)
 }
 
+fn with_allowance(pence: Int, scenario: fn()) {
+  scenarios.run(main, settings: ["--listen", "127.0.0.1:8090", "--allowance", "{pence}"], scenario)
+}
+
+// Messages that cost more than 24d to send to Aunt May.
+const dear_dad: Str = "Dear Dad, the museum is great and I have sent a real telegram"
+const good_luck: Str = "Good luck with your exam tomorrow, we are all thinking of you"
+const school_trip: Str = "We're on a school trip and the old machines are amazing"
+
 // Sends bytes on the visitor's connection, and returns what arrives within a second.
 fn exchange(visitor: Str, bytes: [u8]) -> Text {
   write_bytes(visitor, bytes, 1s).bytes().utf8_lossy()
@@ -20,6 +29,61 @@ fn arrive(visitor: Str) {
 fn ask(visitor: Str, line: Str) -> Text {
   reply = exchange(visitor, "{line}\r\n")
   (reply.strip_suffix("\r\n\r\n> ") else panic("no prompt after {reply}")).replace("\r\n", "\n")
+}
+
+// These two fill in a new visitor's form, and return the quote. The address is one word or three.
+fn write_to_mum(visitor: Str, message: Str) -> Text { write_to(visitor, "Mum", message) }
+
+fn write_to_aunt(visitor: Str, message: Str) -> Text {
+  write_to(visitor, "Aunt May, Leeds", message)
+}
+
+fn write_to(visitor: Str, address: Str, message: Str) -> Text {
+  arrive(visitor)
+  _ = ask(visitor, "TO {address}")
+  ask(visitor, "SAY {message}")
+}
+
+fn expect_quote(reply: Str, wording: Str, pence: Int, left_out: Str = "") {
+  expect_field(reply, "Message", wording)
+  expect_field(reply, "Left out", left_out)
+  expect reply.contains("comes to {pence}d,")
+}
+
+fn expect_offer(reply: Str, wording: Str, pence: Int, left_out: Str = "") {
+  expect_field(reply, "Message", wording)
+  expect_field(reply, "Left out", left_out)
+
+  // The price comes right after the wording, or after its reading if words are left out.
+  last_field = if left_out.is_empty() { "Message" } else { "Reading" }
+  shown = model.field(reply, last_field) else panic("no {last_field} in {reply}")
+  expect model.flatten(reply).contains("{last_field}: {shown} That would be {pence}d ")
+  expect reply.contains("\nThat would be") and not reply.contains("\n\nThat would be")
+}
+
+// With no words, the label mustn't be there at all.
+fn expect_field(reply: Str, label: Str, words: Str) {
+  if words.is_empty() {
+    expect not reply.contains(label)
+  } else {
+    expect model.field(reply, label) == words
+
+    // Words that fit on one line aren't wrapped.
+    expect words.size > 60 or reply.contains("{label}:".pad_end(10) + "{words}\n")
+  }
+}
+
+fn expect_no_trim(reply: Str, lowest: Int) {
+  expect reply.starts_with("No trim fits, I'm afraid. The lowest price is {lowest}d,")
+}
+
+fn expect_not_written(reply: Str, word: Str) {
+  expect reply == "{word} isn't one of the words that you wrote in your message."
+}
+
+fn expect_advice_to_reword(reply: Str) {
+  expect reply.ends_with("d short, I'm afraid. SAY it in fewer or shorter words.")
+  expect not reply.contains("CUT")
 }
 
 test "a visitor is quoted a price, and gets a telegram and a bill for that price" with scenarios {
@@ -91,7 +155,7 @@ test "bargaining brings a telegram within the allowance" with scenarios {
 }
 
 test "a telegram that's over budget stays on the counter" with scenarios {
-  scenarios.run(main, settings: ["--listen", "127.0.0.1:8090", "--allowance", "6"], () => {
+  with_allowance(6, () => {
     arrive("ann")
     _ = ask("ann", "to May")
     expect ask("ann", "say hello there").contains("You're 1d short")
@@ -106,7 +170,7 @@ test "a telegram that's over budget stays on the counter" with scenarios {
 }
 
 test "the clerk doesn't ask for a shorter message when no message would do" with scenarios {
-  scenarios.run(main, settings: ["--listen", "127.0.0.1:8090", "--allowance", "5"], () => {
+  with_allowance(5, () => {
     arrive("ann")
     _ = ask("ann", "to Aunt May, Leeds")
     for line in ["say hi", "bargain"] {
@@ -131,32 +195,19 @@ test "a closing inverted comma isn't charged as a word" with scenarios {
   })
 }
 
-// Fills in a new visitor's form, and checks what's on it and what it costs.
-fn write_to_mum(visitor: Str, message: Str, form: Str, pence: Int) {
-  arrive(visitor)
-  _ = ask(visitor, "TO Mum")
-  reply = ask(visitor, "SAY {message}")
-  expect reply.contains("Message:  {form}\n") and reply.contains("comes to {pence}d,")
-}
-
-fn expect_offer(reply: Str, wording: Str, pence: Int) {
-  expect reply.contains("Message:  {wording}\nThat would be {pence}d ")
-}
-
 test "a dash doesn't hide a phrase" with scenarios {
   message =
     each("Have arrived safely--send money--at once", "Have arrived safely--send money---at once")
   with_server(() => {
-    write_to_mum("ann", message, "HAVE ARRIVED SAFELY SEND MONEY AT ONCE", 17)
+    expect_quote(write_to_mum("ann", message), "HAVE ARRIVED SAFELY SEND MONEY AT ONCE", 17)
     expect_offer(ask("ann", "BARGAIN"), "ACORN BARLEY", 7)
   })
 }
 
 test "a hyphen at the end of a word doesn't hide a phrase" with scenarios {
   with_server(() => {
-    write_to_mum(
-      "ann",
-      "arrived safely- send money -at once",
+    expect_quote(
+      write_to_mum("ann", "arrived safely- send money -at once"),
       "ARRIVED SAFELY SEND MONEY AT ONCE",
       15,
     )
@@ -166,14 +217,18 @@ test "a hyphen at the end of a word doesn't hide a phrase" with scenarios {
 
 test "a number keeps the marks at its ends, but not a dash" with scenarios {
   with_server(() => {
-    write_to_mum("ann", "Send 10/- it's -5--6' of snow", "SEND 10/- IT'S -5 6' OF SNOW", 17)
+    expect_quote(
+      write_to_mum("ann", "Send 10/- it's -5--6' of snow"),
+      "SEND 10/- IT'S -5 6' OF SNOW",
+      17,
+    )
   })
 }
 
 test "single inverted commas don't hide a phrase" with scenarios {
   message = each("'Come home.'", "'come home'")
   with_server(() => {
-    write_to_mum("ann", message, "COME HOME", 7)
+    expect_quote(write_to_mum("ann", message), "COME HOME", 7)
     expect_offer(ask("ann", "BARGAIN"), "FIDDLE", 5)
     _ = ask("ann", "YES")
     telegram = ask("ann", "SEND")
@@ -183,9 +238,8 @@ test "single inverted commas don't hide a phrase" with scenarios {
 
 test "apostrophes and hyphens only stay inside a word" with scenarios {
   with_server(() => {
-    write_to_mum(
-      "ann",
-      "'Tis the boys' dog, don't worry, mother-in-law",
+    expect_quote(
+      write_to_mum("ann", "'Tis the boys' dog, don't worry, mother-in-law"),
       "TIS THE BOYS DOG DON'T WORRY MOTHER-IN-LAW",
       19,
     )
@@ -243,28 +297,6 @@ test "a visitor who's unsure keeps the offer and their strikes" with scenarios {
   })
 }
 
-// Fills in a new visitor's form, and returns the quote.
-fn write_to_aunt(visitor: Str, message: Str) -> Text {
-  arrive(visitor)
-  _ = ask(visitor, "TO Aunt May, Leeds")
-  ask(visitor, "SAY {message}")
-}
-
-fn with_allowance(pence: Int, scenario: fn()) {
-  scenarios.run(main, settings: ["--listen", "127.0.0.1:8090", "--allowance", "{pence}"], scenario)
-}
-
-fn expect_trim(reply: Str, left_out: Str, wording: Str, pence: Int) {
-  expect model.field(reply, "Left out") == left_out and model.field(reply, "Message") == wording
-  expect reply.contains("That would be {pence}d ")
-}
-
-fn expect_no_trim(reply: Str, lowest: Int) {
-  expect reply.starts_with("No trim fits, I'm afraid. The lowest price is {lowest}d,")
-}
-
-const dear_dad: Str = "Dear Dad, the museum is great and I have sent a real telegram"
-
 test "a trim brings a telegram within the allowance when the book can't" with scenarios {
   with_server(() => {
     expect write_to_aunt("ann", dear_dad).contains("comes to 31d,")
@@ -307,9 +339,19 @@ test "strikes from a trim add up, until no trim fits" with scenarios {
     _ = write_to_aunt("ann", dear_dad)
     _ = ask("ann", "TRIM")
     reply = ask("ann", "NO is")
-    expect_trim(reply, "THE AND A", "DEAR DAD MUSEUM IS GREAT JASMINE SENT REAL TELEGRAM", 23)
+    expect_offer(
+      reply,
+      "DEAR DAD MUSEUM IS GREAT JASMINE SENT REAL TELEGRAM",
+      23,
+      left_out: "THE AND A",
+    )
     offer = ask("ann", "NO jasmine the")
-    expect_trim(offer, "AND I HAVE A", "DEAR DAD THE MUSEUM IS GREAT SENT REAL TELEGRAM", 23)
+    expect_offer(
+      offer,
+      "DEAR DAD THE MUSEUM IS GREAT SENT REAL TELEGRAM",
+      23,
+      left_out: "AND I HAVE A",
+    )
     expect_no_trim(ask("ann", "NO and"), 25)
     expect ask("ann", "NO dad") == "DAD isn't one of the code words that I suggested."
     expect ask("ann", "NO is") == "IS isn't one of the code words that I suggested."
@@ -322,19 +364,19 @@ test "strikes from a trim add up, until no trim fits" with scenarios {
 test "a word that's named stays everywhere, and a strike that's refused is forgotten"
     with scenarios {
   with_allowance(11, () => {
-    write_to_mum("ann", "The cat and the dog so", "THE CAT AND THE DOG SO", 15)
-    expect_trim(ask("ann", "TRIM"), "THE AND", "CAT THE DOG SO", 11)
+    expect_quote(write_to_mum("ann", "The cat and the dog so"), "THE CAT AND THE DOG SO", 15)
+    expect_offer(ask("ann", "TRIM"), "CAT THE DOG SO", 11, left_out: "THE AND")
     expect_no_trim(ask("ann", "NO the and"), 13)
-    expect_trim(ask("ann", "NO the"), "AND SO", "THE CAT THE DOG", 11)
-    expect_trim(ask("ann", "TRIM"), "THE AND", "CAT THE DOG SO", 11)
+    expect_offer(ask("ann", "NO the"), "THE CAT THE DOG", 11, left_out: "AND SO")
+    expect_offer(ask("ann", "TRIM"), "CAT THE DOG SO", 11, left_out: "THE AND")
   })
 }
 
 test "a strike stops trimming if a shorter address lets the whole message fit" with scenarios {
   with_allowance(9, () => {
     _ = write_to_aunt("ann", "The cat, send money")
-    expect_trim(ask("ann", "TRIM"), "THE", "CAT BADGER", 9)
-    expect_trim(ask("ann", "TO Mum"), "THE", "CAT BADGER", 7)
+    expect_offer(ask("ann", "TRIM"), "CAT BADGER", 9, left_out: "THE")
+    expect_offer(ask("ann", "TO Mum"), "CAT BADGER", 7, left_out: "THE")
     expect_offer(ask("ann", "NO the"), "THE CAT BADGER", 9)
 
     // That offer leaves nothing out, so striking from it doesn't trim, though a trim would fit.
@@ -348,22 +390,25 @@ test "a new address keeps the same trim, and NO keeps the whole message" with sc
   with_server(() => {
     _ = write_to_aunt("ann", "The hotel is full so send the money at once for a new room")
     offer = ask("ann", "TRIM")
-    expect_trim(offer, "THE THE", "HOTEL IS FULL SO BARLEY FOR A NEW ROOM", 23)
+    expect_offer(offer, "HOTEL IS FULL SO BARLEY FOR A NEW ROOM", 23, left_out: "THE THE")
     expect offer.contains("in place of 33d") and ask("ann", "QUOTE") == offer
-    expect_trim(ask("ann", "TO Mum"), "THE THE", "HOTEL IS FULL SO BARLEY FOR A NEW ROOM", 21)
+    expect_offer(
+      ask("ann", "TO Mum"),
+      "HOTEL IS FULL SO BARLEY FOR A NEW ROOM",
+      21,
+      left_out: "THE THE",
+    )
     quote = ask("ann", "NO")
     expect quote.contains("  THE HOTEL IS FULL SO SEND THE MONEY AT ONCE FOR A NEW ROOM\nI count")
     expect quote.contains("comes to 31d,")
   })
 }
 
-const school_trip: Str = "We're on a school trip and the old machines are amazing"
-
 test "a trim needs no code word, and BARGAIN puts its words back" with scenarios {
   with_server(() => {
     _ = write_to_aunt("ann", school_trip)
     offer = ask("ann", "TRIM")
-    expect_trim(offer, "WE'RE A", "ON SCHOOL TRIP AND THE OLD MACHINES ARE AMAZING", 23)
+    expect_offer(offer, "ON SCHOOL TRIP AND THE OLD MACHINES ARE AMAZING", 23, left_out: "WE'RE A")
     expect offer.contains("WE'RE A\n\n  Message:")
     expect ask("ann", "YES").ends_with("\nType SEND to send it.")
     quote = ask("ann", "BARGAIN")
@@ -387,7 +432,7 @@ test "nothing that the clerk says suggests BARGAIN while an approved trim stands
 
 test "a TRIM that's refused leaves the offer open" with scenarios {
   with_server(() => {
-    _ = write_to_aunt("ann", "Good luck with your exam tomorrow, we are all thinking of you")
+    _ = write_to_aunt("ann", good_luck)
     expect ask("ann", "BARGAIN").contains("That would be 27d ")
     expect_no_trim(ask("ann", "TRIM"), 25)
     quote = ask("ann", "YES")
@@ -405,23 +450,27 @@ test "TRIM only bargains if that's enough, and goes by what's left in the purse"
     telegram = ask("ann", "SEND")
     expect telegram.contains("You have 11d left.") and not telegram.contains("Left out")
     for line in ["TO Mum", "SAY The ship has sailed, I am so very sorry"] { _ = ask("ann", line) }
-    expect_trim(ask("ann", "TRIM"), "SO", "CANDLE JACKDAW VERY SORRY", 11)
+    expect_offer(ask("ann", "TRIM"), "CANDLE JACKDAW VERY SORRY", 11, left_out: "SO")
   })
 }
 
 test "a phrase matches across a word that's left out" with scenarios {
   with_allowance(7, () => {
-    write_to_mum("ann", "Send the money at once", "SEND THE MONEY AT ONCE", 13)
-    expect_trim(ask("ann", "TRIM"), "THE", "BARLEY", 5)
+    expect_quote(write_to_mum("ann", "Send the money at once"), "SEND THE MONEY AT ONCE", 13)
+    expect_offer(ask("ann", "TRIM"), "BARLEY", 5, left_out: "THE")
   })
 }
 
 test "a trim leaves one word, even if all of them are small" with scenarios {
   allowance = each(4, 5)
   with_allowance(allowance, () => {
-    write_to_mum("ann", "It is so", "IT IS SO", 9)
+    expect_quote(write_to_mum("ann", "It is so"), "IT IS SO", 9)
     reply = ask("ann", "TRIM")
-    if allowance == 5 { expect_trim(reply, "IT IS", "SO", 5) } else { expect_no_trim(reply, 5) }
+    if allowance == 5 {
+      expect_offer(reply, "SO", 5, left_out: "IT IS")
+    } else {
+      expect_no_trim(reply, 5)
+    }
   })
 }
 
@@ -429,7 +478,7 @@ test "a message of 100 words can be trimmed, and one of 101 can't" with scenario
   with_server(() => {
     _ = write_to_aunt("ann", "the ".repeat(100))
     offer = ask("ann", "TRIM")
-    expect_trim(offer, "THE ".repeat(91).trim(), "THE ".repeat(9).trim(), 23)
+    expect_offer(offer, "THE ".repeat(9).trim(), 23, left_out: "THE ".repeat(91).trim())
     expect ask("ann", "TRIM it").starts_with("I beg your pardon?")
     quote = ask("ann", "SAY {"the ".repeat(101)}")
     expect ask("ann", "TRIM") == "I can't trim a message of more than 100 words."
@@ -447,21 +496,6 @@ test "TRIM asks for what's missing from the form" with scenarios {
     expect ask("bo", "TRIM").starts_with("What's the message?")
   })
 }
-
-fn expect_quote(reply: Str, wording: Str, pence: Int, left_out: Str = "") {
-  expect model.field(reply, "Message") == wording and reply.contains("comes to {pence}d,")
-  if left_out.is_empty() {
-    expect not reply.contains("Left out")
-  } else {
-    expect model.field(reply, "Left out") == left_out
-  }
-}
-
-fn expect_not_written(reply: Str, word: Str) {
-  expect reply == "{word} isn't one of the words that you wrote in your message."
-}
-
-const good_luck: Str = "Good luck with your exam tomorrow, we are all thinking of you"
 
 test "a cut keeps the approved code words, and isn't read or billed" with scenarios {
   with_server(() => {
@@ -522,13 +556,18 @@ test "a cut keeps an approved trim, and BARGAIN doesn't bring its words back" wi
     offer = ask("ann", "BARGAIN")
     expect_offer(offer, "DEAR DAD THE MUSEUM IS GREAT JASMINE SENT A TELEGRAM", 25)
     expect offer.contains("in place of 27d")
-    expect_trim(ask("ann", "TRIM"), "THE", "DEAR DAD MUSEUM IS GREAT JASMINE SENT A TELEGRAM", 23)
+    expect_offer(
+      ask("ann", "TRIM"),
+      "DEAR DAD MUSEUM IS GREAT JASMINE SENT A TELEGRAM",
+      23,
+      left_out: "THE",
+    )
   })
 }
 
 test "a phrase still matches when the word that was left out of it is cut" with scenarios {
   with_allowance(7, () => {
-    write_to_mum("ann", "Send the money at once", "SEND THE MONEY AT ONCE", 13)
+    expect_quote(write_to_mum("ann", "Send the money at once"), "SEND THE MONEY AT ONCE", 13)
     for line in ["TRIM", "YES"] { _ = ask("ann", line) }
     expect_quote(ask("ann", "CUT the"), "BARLEY", 5)
   })
@@ -558,7 +597,7 @@ test "CUT takes a word's inverted commas too, and has to leave a word" with scen
 
 test "words that a trim leaves out don't count as left to send" with scenarios {
   with_allowance(5, () => {
-    write_to_mum("ann", "It is so", "IT IS SO", 9)
+    expect_quote(write_to_mum("ann", "It is so"), "IT IS SO", 9)
     _ = ask("ann", "TRIM")
     expect_quote(ask("ann", "YES"), "SO", 5, left_out: "IT IS")
     expect ask("ann", "CUT so") == "That would leave no word to send."
@@ -632,7 +671,12 @@ test "a message that's cut to 100 words can be trimmed" with scenarios {
     _ = write_to_aunt("ann", "the ".repeat(100) + "end")
     expect ask("ann", "TRIM") == "I can't trim a message of more than 100 words."
     _ = ask("ann", "CUT end")
-    expect_trim(ask("ann", "TRIM"), "THE ".repeat(91).trim(), "THE ".repeat(9).trim(), 23)
+    expect_offer(
+      ask("ann", "TRIM"),
+      "THE ".repeat(9).trim(),
+      23,
+      left_out: "THE ".repeat(91).trim(),
+    )
   })
 }
 
@@ -641,7 +685,7 @@ test "an abbreviation is charged as one word, and a trim leaves it whole" with s
     quote = write_to_aunt("ann", "Arriving 9 a.m. Sunday with Jo from the U.S.A.")
     expect_quote(quote, "ARRIVING 9 A.M SUNDAY WITH JO FROM THE U.S.A", 23)
     trimmed = "ARRIVING 9 A.M SUNDAY WITH JO FROM U.S.A"
-    expect_trim(ask("ann", "TRIM"), "THE", trimmed, 21)
+    expect_offer(ask("ann", "TRIM"), trimmed, 21, left_out: "THE")
     _ = ask("ann", "YES")
     expect model.field(ask("ann", "SEND"), "Reading") == trimmed
   })
@@ -649,7 +693,7 @@ test "an abbreviation is charged as one word, and a trim leaves it whole" with s
 
 test "CUT tells an abbreviation from its letters" with scenarios {
   with_server(() => {
-    write_to_mum("ann", "Buy a cat at 9 a.m.", "BUY A CAT AT 9 A.M", 15)
+    expect_quote(write_to_mum("ann", "Buy a cat at 9 a.m."), "BUY A CAT AT 9 A.M", 15)
     expect_not_written(ask("ann", "CUT m"), "M")
     expect_quote(ask("ann", "CUT a.m."), "BUY A CAT AT 9", 13)
     _ = ask("ann", "SAY Buy a cat at 9 a.m.")
@@ -668,14 +712,13 @@ test "a point only stays between lone letters, in an address too" with scenarios
   })
 }
 
-fn expect_advice_to_reword(reply: Str) {
-  expect reply.ends_with("d short, I'm afraid. SAY it in fewer or shorter words.")
-  expect not reply.contains("CUT")
-}
-
 test "the clerk only advises a cut if there's a word outside the approved code" with scenarios {
   with_allowance(6, () => {
-    write_to_mum("ann", "Come home at once, love to all", "COME HOME AT ONCE LOVE TO ALL", 17)
+    expect_quote(
+      write_to_mum("ann", "Come home at once, love to all"),
+      "COME HOME AT ONCE LOVE TO ALL",
+      17,
+    )
     _ = ask("ann", "BARGAIN")
     quote = ask("ann", "YES")
     expect_quote(quote, "FLAGON FLINT", 7)
@@ -715,7 +758,7 @@ test "the clerk doesn't advise cutting a word that's already left out" with scen
 
 test "curly apostrophes and inverted commas are read as straight ones" with scenarios {
   with_server(() => {
-    write_to_mum("ann", "Don’t worry, “all is ‘well’”", "DON'T WORRY ALL IS WELL", 13)
+    expect_quote(write_to_mum("ann", "Don’t worry, “all is ‘well’”"), "DON'T WORRY ALL IS WELL", 13)
     offer = ask("ann", "BARGAIN")
     expect_offer(offer, "FERRET FALCON", 7)
     expect ask("ann", "SAY “Café”").starts_with("The wire has no accents or special signs.")
@@ -883,6 +926,14 @@ test "a shutdown doesn't wait for an idle visitor" with scenarios {
 // Types a command, and has the model check the reply.
 fn play(visitor: Str, edit expected: Model, line: Str) { expected.hear(line, ask(visitor, line)) }
 
+// A new visitor, ann, types each of `lines`. Returns the model that checked the replies.
+fn play_visit(purse: Int, lines: [Text]) -> Model {
+  var expected = Model { purse }
+  arrive("ann")
+  for line in lines { play("ann", edit expected, line) }
+  expected
+}
+
 table Address | text: Str {
   short       | "MAY"
   long        | "BADGER SOUTHAMPTON"
@@ -947,7 +998,7 @@ fn line_for(action: Action, expected: Model) -> Text {
 }
 
 test "the server agrees with a plain model of two visits" (turns: Turns) with scenarios {
-  scenarios.run(main, settings: ["--listen", "127.0.0.1:8090", "--allowance", "30"], () => {
+  with_allowance(30, () => {
     names = ["ann", "bo"]
     var models = List.filled(2, Model { purse: 30 })
     for name in names { arrive(name) }
@@ -963,26 +1014,29 @@ test "the server agrees with a plain model of two visits" (turns: Turns) with sc
   })
 }
 
-// Generated visits seldom get far into bargaining, so this tries every short way through it.
-test "the server agrees with the model on any three commands after an offer" with scenarios {
-  commands = [
-    "TO MAY LEEDS", "SAY I AM WELL", "BARGAIN", "YES", "NO", "NO FLINT BEACON", "QUOTE", "SEND",
-  ]
+// Generated visits seldom get far into bargaining, so this tries every short way through it. Each
+// visit has `opening`, then any three of `commands`, and then `closing`.
+fn play_any_three(purse: Int, opening: [Text], commands: [Text], closing: [Text]) {
   first = each(commands)
-  with_server(() => {
+  with_allowance(purse, () => {
     for second in commands {
       for third in commands {
-        var expected = Model { purse: 24 }
-        arrive("ann")
-        for line in ["TO MAY", "SAY PLEASE SEND MORE MONEY AT ONCE LOVE TO ALL", "BARGAIN"] {
-          play("ann", edit expected, line)
-        }
-
-        for line in [first, second, third, "SEND"] { play("ann", edit expected, line) }
+        _ = play_visit(purse, opening + [first, second, third] + closing)
         scenarios.close("ann")
       }
     }
   })
+}
+
+test "the server agrees with the model on any three commands after an offer" with scenarios {
+  play_any_three(
+    purse: 24,
+    opening: ["TO MAY", "SAY PLEASE SEND MORE MONEY AT ONCE LOVE TO ALL", "BARGAIN"],
+    commands: [
+      "TO MAY LEEDS", "SAY I AM WELL", "BARGAIN", "YES", "NO", "NO FLINT BEACON", "QUOTE", "SEND",
+    ],
+    closing: ["SEND"],
+  )
 }
 
 type SmallAllowance = Int where 4 <= it <= 16
@@ -994,84 +1048,59 @@ test "the server agrees with the model on a visit that starts with TRIM" (
   actions: Actions,
 ) with scenarios {
   with_allowance(allowance, () => {
-    var expected = Model { purse: allowance }
-    arrive("ann")
     text = message.map(piece => piece.text).join(" THE ")
-    for line in ["TO MAY", "SAY SO {text}", "TRIM"] { play("ann", edit expected, line) }
+    var expected = play_visit(allowance, ["TO MAY", "SAY SO {text}", "TRIM"])
     for action in actions + [:yes, :send] { play("ann", edit expected, line_for(action, expected)) }
   })
 }
 
 test "the server agrees with the model on any three commands after a trim" with scenarios {
-  commands = [
-    "TO MAY", "TO A B C D", "SAY I AM SO WELL", "BARGAIN", "TRIM", "YES", "NO", "NO SO", "NO THE",
-    "NO BADGER", "SEND",
-  ]
-  first = each(commands)
-  with_allowance(10, () => {
-    for second in commands {
-      for third in commands {
-        var expected = Model { purse: 10 }
-        arrive("ann")
-        for line in ["TO MAY LEEDS", "SAY SO SEND THE MONEY AND GO", "TRIM", first, second, third] {
-          play("ann", edit expected, line)
-        }
+  play_any_three(
+    purse: 10,
+    opening: ["TO MAY LEEDS", "SAY SO SEND THE MONEY AND GO", "TRIM"],
+    commands: [
+      "TO MAY", "TO A B C D", "SAY I AM SO WELL", "BARGAIN", "TRIM", "YES", "NO", "NO SO", "NO THE",
+      "NO BADGER", "SEND",
+    ],
+    closing: ["QUOTE", "SEND"],
+  )
+}
 
-        for line in ["QUOTE", "SEND"] { play("ann", edit expected, line) }
-        scenarios.close("ann")
-      }
-    }
+// With 15d, the trim is BADGER "BADGER" I GO JACKDAW.
+const tangled_trim: List<Text> = ["TO GO", "SAY SEND THE MONEY BADGER I I GO I AM", "TRIM"]
+
+test "a trim may leave a word out, send it plainly and send it in code" with scenarios {
+  with_allowance(15, () => {
+    expect play_visit(15, tangled_trim).left_out() == ["THE", "I"]
   })
 }
 
-// The trim is BADGER "BADGER" I GO JACKDAW, so I is left out, sent plainly and sent in code.
 test "the server agrees with the model on any three commands around a cut" with scenarios {
-  commands = [
-    "CUT THE",
-    "CUT GO THE",
-    "CUT BADGER",
-    "CUT I",
-    "CUT MONEY",
-    "CUT SEND MONEY BADGER I GO AM",
-    "BARGAIN",
-    "TRIM",
-    "YES",
-  ]
-  first = each(commands)
   is_approved = each(true, false)
-  with_allowance(15, () => {
-    for second in commands {
-      for third in commands {
-        var expected = Model { purse: 15 }
-        arrive("ann")
-        for line in ["TO GO", "SAY SEND THE MONEY BADGER I I GO I AM", "TRIM"] {
-          play("ann", edit expected, line)
-        }
-
-        expect expected.left_out() == ["THE", "I"]
-        if is_approved { play("ann", edit expected, "YES") }
-        for line in [first, second, third, "QUOTE", "SEND"] { play("ann", edit expected, line) }
-        scenarios.close("ann")
-      }
-    }
-  })
+  play_any_three(
+    purse: 15,
+    opening: if is_approved { tangled_trim + ["YES"] } else { tangled_trim },
+    commands: [
+      "CUT THE",
+      "CUT GO THE",
+      "CUT BADGER",
+      "CUT I",
+      "CUT MONEY",
+      "CUT SEND MONEY BADGER I GO AM",
+      "BARGAIN",
+      "TRIM",
+      "YES",
+    ],
+    closing: ["QUOTE", "SEND"],
+  )
 }
 
 test "the clerk's advice is right a penny either side of the price" with scenarios {
   allowance = each(4..=8)
-  scenarios.run(
-    main,
-    settings: ["--listen", "127.0.0.1:8090", "--allowance", "{allowance}"],
-    () => {
-      var expected = Model { purse: allowance }
-      arrive("ann")
-
-      // It's 7d as it's written, and 5d in code.
-      for line in ["TO MAY", "SAY SEND MONEY", "SEND", "BARGAIN", "YES", "SEND"] {
-        play("ann", edit expected, line)
-      }
-    },
-  )
+  with_allowance(allowance, () => {
+    // It's 7d as it's written, and 5d in code.
+    _ = play_visit(allowance, ["TO MAY", "SAY SEND MONEY", "SEND", "BARGAIN", "YES", "SEND"])
+  })
 }
 
 test "a line that isn't a request leaves the form, the offer and the purse alone" with scenarios {
@@ -1135,7 +1164,7 @@ test "? and HELP with anything after it mean HELP, and QUIT by itself means BYE"
 
 test "a code word that's used twice is listed once, and struck out of both places" with scenarios {
   with_server(() => {
-    write_to_mum("ann", "Send money, send money", "SEND MONEY SEND MONEY", 11)
+    expect_quote(write_to_mum("ann", "Send money, send money"), "SEND MONEY SEND MONEY", 11)
     offer = ask("ann", "BARGAIN")
     expect offer.count("BADGER     SEND MONEY") == 1
     expect_offer(offer, "BADGER BADGER", 7)
@@ -1162,16 +1191,20 @@ test "a phrase matches across punctuation, but never in the address" with scenar
 
 test "TRIM knows a small word only by its spelling, and a strike keeps it" with scenarios {
   with_allowance(15, () => {
-    write_to_mum("ann", "Meet Jo at 9 am platform A", "MEET JO AT 9 AM PLATFORM A", 17)
-    expect_trim(ask("ann", "TRIM"), "AM", "MEET JO AT 9 PLATFORM A", 15)
-    expect_trim(ask("ann", "NO am"), "A", "MEET JO AT 9 AM PLATFORM", 15)
+    expect_quote(
+      write_to_mum("ann", "Meet Jo at 9 am platform A"),
+      "MEET JO AT 9 AM PLATFORM A",
+      17,
+    )
+    expect_offer(ask("ann", "TRIM"), "MEET JO AT 9 PLATFORM A", 15, left_out: "AM")
+    expect_offer(ask("ann", "NO am"), "MEET JO AT 9 AM PLATFORM", 15, left_out: "A")
     expect_no_trim(ask("ann", "NO a"), 17)
   })
 }
 
 test "an approved trim ends once every word that it left out has been cut" with scenarios {
   with_allowance(7, () => {
-    write_to_mum("ann", "So very, very tired", "SO VERY VERY TIRED", 11)
+    expect_quote(write_to_mum("ann", "So very, very tired"), "SO VERY VERY TIRED", 11)
     _ = ask("ann", "TRIM")
     expect_quote(ask("ann", "YES"), "VERY TIRED", 7, left_out: "SO VERY")
     still_trimmed = ask("ann", "CUT so")
@@ -1185,7 +1218,7 @@ test "an approved trim ends once every word that it left out has been cut" with 
 
 test "a number may lose a mark, and an abbreviation may be split" with scenarios {
   with_server(() => {
-    write_to_mum("ann", `- 5, --5, dose.5, 10/-- 5' 10"`, "5 5 DOSE 5 10/ 5' 10", 17)
+    expect_quote(write_to_mum("ann", `- 5, --5, dose.5, 10/-- 5' 10"`), "5 5 DOSE 5 10/ 5' 10", 17)
     expect_quote(ask("ann", "SAY U.S.A's mid-a.m. a''b.c"), "U.S A'S MID-A.M A''B.C", 11)
   })
 }
@@ -1194,7 +1227,7 @@ test "a curly mark takes three of a line's 2,000 bytes" with scenarios {
   marks = "’".repeat(665)
   expect "SAY {marks}a".size == 2000
   with_server(() => {
-    write_to_mum("ann", "{marks}a", "A", 5)
+    expect_quote(write_to_mum("ann", "{marks}a"), "A", 5)
     expect ask("ann", "SAY {marks}ab") == "That won't fit on the form. Something shorter, please."
     expect_quote(ask("ann", "QUOTE"), "A", 5)
   })
@@ -1203,7 +1236,7 @@ test "a curly mark takes three of a line's 2,000 bytes" with scenarios {
 test "a line that looks like a browser's only closes the connection if it's the first"
     with scenarios {
   with_server(() => {
-    write_to_mum("ann", "see HTTP/1.1", "SEE HTTP/1.1", 9)
+    expect_quote(write_to_mum("ann", "see HTTP/1.1"), "SEE HTTP/1.1", 9)
 
     arrive("bo")
     reply = write_bytes("bo", "SAY see HTTP/1.1\r\n", 1s)
