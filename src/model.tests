@@ -1,5 +1,6 @@
 // A plain model of one visit, written from README.md and NOTES.md. It shares no code with the
-// program, and only sees the text that a visitor reads. src/main.tests runs it against the server.
+// program, and only sees the text that a visitor reads. scenes/against_model.tests runs it against
+// the server.
 
 const book_file: Str = embed "phrases.txt"
 
