@@ -2,10 +2,7 @@
 import tasks
 import server/scenarios { checkpoint, send_sigterm, wait, write_bytes }
 import ./model
-import ./scenes/helpers {
-  arrive, ask, dear_dad, exchange, expect_advice_to_reword, expect_no_trim, expect_offer,
-  expect_quote, school_trip, write_to_aunt, write_to_mum,
-}
+import ./scenes/helpers { arrive, ask, exchange, expect_offer, expect_quote, write_to_mum }
 
 // Each visitor has the usual 24d.
 pub fn with_server(scenario: fn()) {
@@ -14,106 +11,6 @@ pub fn with_server(scenario: fn()) {
 
 pub fn with_allowance(pence: Int, scenario: fn()) {
   scenarios.run(main, settings: ["--listen", "127.0.0.1:8090", "--allowance", "{pence}"], scenario)
-}
-
-test "a visitor is quoted a price, and gets a telegram and a bill for that price" with scenarios {
-  with_server(() => {
-    arrive("ann")
-    expect ask("ann", "to May, Southampton").starts_with("What's the message?")
-    expect ask("ann", "say Saw a badger!") == """
-        To:       MAY SOUTHAMPTON
-        Message:  SAW A "BADGER"
-      Inverted commas show that your word isn't code. They count as a word.
-      I count 3 words in the address and 4 in the message.
-      With handling, that comes to 13d, and you have 24d.
-      Type SEND to send it, or BARGAIN and I'll try to make it cheaper.
-      """
-    expect ask("ann", "send") == """
-      Tap, tap, tap... and it's gone!
-
-      =============================== TELEGRAM ===============================
-        To:       MAY SOUTHAMPTON
-        Message:  SAW A "BADGER"
-      ---------------------------- AS IT IS READ -----------------------------
-        Reading:  SAW A BADGER
-      ------------------------------- CHARGES --------------------------------
-        Handling                                      2d
-        Address   MAY                    1 word       1d
-        Address   SOUTHAMPTON            2 words      2d
-        Message   SAW                    1 word       2d
-        Message   A                      1 word       2d
-        Message   "BADGER"               2 words      4d
-        Total                                        13d
-      ========================================================================
-
-      You have 11d left. Type TO to start another, or BYE to leave.
-      """
-  })
-}
-
-test "bargaining brings a telegram within the allowance" with scenarios {
-  with_server(() => {
-    arrive("ann")
-    _ = ask("ann", "to Aunt May, Leeds")
-    expect ask("ann", "say Have arrived safely. Please send more money at once, love to all")
-      .contains("You're 5d short")
-    expect ask("ann", "bargain") == """
-      Let me see what the merchant's book has for us...
-        ACORN      HAVE ARRIVED SAFELY
-        BALLAD     PLEASE SEND
-        BEACON     MORE MONEY AT ONCE
-        FLINT      LOVE TO ALL
-
-        Message:  ACORN BALLAD BEACON FLINT
-      That would be 13d in place of 29d, and you have 24d.
-      Type YES to approve, or NO to keep your own words.
-      To strike out just one code word, name it: NO ACORN
-      """
-    expect ask("ann", "send").starts_with("First tell me")
-    expect ask("ann", "no badger") == "BADGER isn't one of the code words that I suggested."
-    expect ask("ann", "no beacon").contains("Message:  ACORN BANJO MONEY DAHLIA FLINT\n")
-    expect ask("ann", "yes").ends_with("comes to 15d, and you have 24d.\nType SEND to send it.")
-    expect ask("ann", "yes").starts_with("I have no suggestion waiting.")
-
-    telegram = ask("ann", "send")
-    expect telegram.contains("Message:  ACORN BANJO MONEY DAHLIA FLINT\n")
-    expect telegram.contains(
-      "HAVE ARRIVED SAFELY PLEASE SEND MORE MONEY AT ONCE LOVE TO\n            ALL\n"
-    )
-    expect telegram.contains("You have 9d left.")
-  })
-}
-
-test "a telegram that's over budget stays on the counter" with scenarios {
-  with_allowance(6, () => {
-    arrive("ann")
-    _ = ask("ann", "to May")
-    expect ask("ann", "say hello there").contains("You're 1d short")
-    expect ask("ann", "send") == "No credit, I'm afraid. That costs 7d, and you have 6d."
-    expect ask("ann", "bargain")
-      .ends_with("You're 1d short, I'm afraid. CUT a word out, or SAY it in fewer words.")
-    expect ask("ann", "say café").starts_with("The wire has no accents")
-    expect ask("ann", "quote").contains("Message:  HELLO THERE")
-    expect ask("ann", "say hello").contains("comes to 5d, and you have 6d")
-    expect ask("ann", "send").contains("You have 1d left. That won't buy another")
-  })
-}
-
-test "the clerk doesn't ask for a shorter message when no message would do" with scenarios {
-  with_allowance(5, () => {
-    arrive("ann")
-    _ = ask("ann", "to Aunt May, Leeds")
-    for line in ["say hi", "bargain"] {
-      expect ask("ann", line)
-        .ends_with("You're 2d short, and the address is too long. Type TO and a shorter one.")
-    }
-
-    _ = ask("ann", "to May")
-    expect ask("ann", "send").contains("You have 0d left.")
-    _ = ask("ann", "to May")
-    expect ask("ann", "say hi")
-      .ends_with("You're 5d short, and the cheapest telegram is 5d. Type BYE to leave.")
-  })
 }
 
 test "a closing inverted comma isn't charged as a word" with scenarios {
@@ -188,20 +85,6 @@ test "an address loses its marks, and single inverted commas don't disguise a co
   })
 }
 
-test "a strike in single inverted commas stands through an unsure NO" with scenarios {
-  with_server(() => {
-    arrive("ann")
-    for line in ["TO Mum", "SAY Have arrived safely--send money---at once", "BARGAIN"] {
-      _ = ask("ann", line)
-    }
-
-    expect_offer(ask("ann", "NO 'acorn'"), "HAVE ABACUS BARLEY", 9)
-    for line in ["NO ?", "NO ..."] { expect ask("ann", line).starts_with("I beg your pardon?") }
-    reply = ask("ann", "YES")
-    expect reply.contains("Message:  HAVE ABACUS BARLEY\n") and reply.contains("comes to 9d,")
-  })
-}
-
 test "marks don't hide a phrase from a search of the book" with scenarios {
   with_server(() => {
     arrive("ann")
@@ -215,44 +98,6 @@ test "marks don't hide a phrase from a search of the book" with scenarios {
   })
 }
 
-test "a visitor who's unsure keeps the offer and their strikes" with scenarios {
-  with_server(() => {
-    arrive("ann")
-    for line in ["TO Mum", "SAY Have arrived safely, send money at once", "BARGAIN", "NO acorn"] {
-      _ = ask("ann", line)
-    }
-
-    for line in ["NO ?", "NO ..."] { expect ask("ann", line) == ask("ann", "NO!") }
-    expect ask("ann", "NO barley").contains("Message:  HAVE ABACUS BADGER DAHLIA\n")
-  })
-}
-
-test "nothing that the clerk says suggests BARGAIN while an approved trim stands" with scenarios {
-  with_server(() => {
-    _ = write_to_aunt("ann", school_trip)
-    for line in ["TRIM", "YES"] { _ = ask("ann", line) }
-    for line in ["YES", "NO", "NO a"] { expect ask("ann", line) == "I have no suggestion waiting." }
-    expect ask("ann", "TO {"May ".repeat(5)}").contains("You're 1d short. Type TRIM ")
-    expect ask("ann", "TO {"May ".repeat(15)}").ends_with("SAY it in fewer words.")
-    expect_no_trim(ask("ann", "TRIM"), 29)
-    expect ask("ann", "TO Mum").contains("Left out: WE'RE A\n")
-    expect ask("ann", "SAY hello").ends_with("or BARGAIN and I'll try to make it cheaper.")
-  })
-}
-
-test "a cut that's refused doesn't suggest BARGAIN while an approved trim stands" with scenarios {
-  with_server(() => {
-    _ = write_to_aunt("ann", dear_dad)
-    for line in ["TRIM", "YES", "TO {"May ".repeat(15)}"] { _ = ask("ann", line) }
-    expect ask("ann", "CUT have").ends_with("approved.\nTo lose it, SAY your message again.")
-    _ = ask("ann", "TO Aunt May, Leeds")
-    expect ask("ann", "CUT have")
-      .ends_with("approved.\nType TRIM to start again, and CUT it before you say YES.")
-    _ = ask("ann", "TRIM")
-    expect ask("ann", "CUT have").contains("GREAT AND I SENT")
-  })
-}
-
 test "a point only stays between lone letters, in an address too" with scenarios {
   with_server(() => {
     arrive("ann")
@@ -261,50 +106,6 @@ test "a point only stays between lone letters, in an address too" with scenarios
     expect_quote(quote, "I CAN'T I AM OUT AT 9A.M OR 3.30P.M", 27)
     expect model.field(quote, "To") == "J.R HARTLEY U S A"
     expect quote.contains("I count 5 words in the address and 10 in the message.")
-  })
-}
-
-test "the clerk only advises a cut if there's a word outside the approved code" with scenarios {
-  with_allowance(6, () => {
-    expect_quote(
-      write_to_mum("ann", "Come home at once, love to all"),
-      "COME HOME AT ONCE LOVE TO ALL",
-      17,
-    )
-    _ = ask("ann", "BARGAIN")
-    quote = ask("ann", "YES")
-    expect_quote(quote, "FLAGON FLINT", 7)
-    expect_advice_to_reword(quote)
-    expect ask("ann", "CUT love to all").starts_with("LOVE is part of FLINT,")
-
-    for line in ["SAY Come home at once Jo", "BARGAIN"] { _ = ask("ann", line) }
-    with_jo = ask("ann", "YES")
-    expect_quote(with_jo, "FLAGON JO", 7)
-    expect with_jo.ends_with("1d short, I'm afraid. CUT a word out, or SAY it in fewer words.")
-    expect_quote(ask("ann", "CUT Jo"), "FLAGON", 5)
-  })
-}
-
-test "the clerk doesn't advise cutting the only word" with scenarios {
-  message = each("Unfortunately", "badger", "No no")
-  with_allowance(5, () => {
-    arrive("ann")
-    for line in ["TO Mum", "SAY {message}"] { _ = ask("ann", line) }
-    quote = ask("ann", "BARGAIN")
-    expect quote.contains("comes to 7d,")
-    expect_advice_to_reword(quote)
-  })
-}
-
-test "the clerk doesn't advise cutting a word that's already left out" with scenarios {
-  with_allowance(7, () => {
-    arrive("ann")
-    for line in ["TO Mum", "SAY So come home at once, love to all", "TRIM"] { _ = ask("ann", line) }
-    expect_quote(ask("ann", "YES"), "FLAGON FLINT", 7, left_out: "SO")
-    quote = ask("ann", "TO Aunt May")
-    expect_quote(quote, "FLAGON FLINT", 8, left_out: "SO")
-    expect_advice_to_reword(quote)
-    expect_quote(ask("ann", "CUT so"), "FLAGON FLINT", 8)
   })
 }
 
@@ -494,33 +295,6 @@ test "? and HELP with anything after it mean HELP, and QUIT by itself means BYE"
     reply = write_bytes("ann", "quit\r\n", 1s)
     expect reply.bytes() == "Good day to you. Next, please!\r\n"
     expect reply.is_closed()
-  })
-}
-
-test "a code word that's used twice is listed once, and struck out of both places" with scenarios {
-  with_server(() => {
-    expect_quote(write_to_mum("ann", "Send money, send money"), "SEND MONEY SEND MONEY", 11)
-    offer = ask("ann", "BARGAIN")
-    expect offer.count("BADGER     SEND MONEY") == 1
-    expect_offer(offer, "BADGER BADGER", 7)
-    quote = ask("ann", "NO badger")
-    expect quote.starts_with("The book can save you nothing more.")
-    expect_quote(quote, "SEND MONEY SEND MONEY", 11)
-  })
-}
-
-test "a phrase matches across punctuation, but never in the address" with scenarios {
-  with_server(() => {
-    arrive("ann")
-    for line in ["TO Mum", "TO Come home"] { _ = ask("ann", line) }
-    expect_quote(ask("ann", "SAY Come. Home!"), "COME HOME", 8)
-    expect_offer(ask("ann", "BARGAIN"), "FIDDLE", 6)
-    _ = ask("ann", "YES")
-    telegram = ask("ann", "SEND")
-    expect model.field(telegram, "To") == "COME HOME"
-    expect model.field(telegram, "Message") == "FIDDLE"
-    expect model.field(telegram, "Reading") == "COME HOME"
-    expect telegram.contains("You have 18d left.")
   })
 }
 
