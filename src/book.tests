@@ -1,3 +1,4 @@
+import ./keyboard { type_keys }
 import ./tariff
 import ./wire
 
@@ -34,10 +35,7 @@ test "a code word may be an abbreviation, or have punctuation after it" {
 
 type Keys = List<u8> where 1 <= it.size <= 6
 
-fn typed(keys: [u8]) -> Text {
-  keyboard = "aZ5..,:'--("
-  keys.map(key => "{Char(keyboard[Int(key) % keyboard.size])}").join("")
-}
+fn typed(keys: [u8]) -> Text { type_keys(keys, "aZ5..,:'--(") }
 
 // The owner writes two columns, and no word may cross from one to the other.
 test "an entry is read as its owner wrote it, or else is refused" (left: Keys, right: List<Keys>) {

@@ -1,6 +1,7 @@
 // The proofs end at the replies, so this checks the rules again on the text that a visitor reads.
 import ./book
 import ./command
+import ./keyboard { letters_and_figures, type_keys }
 import ./model
 
 // Pieces of a message, as they're typed and as they should be read. Many make overlapping phrases.
@@ -17,7 +18,8 @@ table Piece  | typed: Str     | reading: Str {
 
 type Pieces = List<Piece> where 1 <= it.size <= 8
 
-table Keystroke | line: Str {
+// Whole lines that a visitor may type once they've written a message.
+table Step      | line: Str {
   short_address | "to May"
   long_address  | "to Aunt May, Southampton"
   bargain       | "bargain"
@@ -30,7 +32,7 @@ table Keystroke | line: Str {
 }
 
 // A message, and what the visitor types after it.
-type Attempt { message: Pieces, keystrokes: List<Keystroke> }
+type Attempt { message: Pieces, steps: List<Step> }
 
 fn type_line(edit visit: Visit, line: Str) -> Text {
   :request(request) = command.parse(line) else panic("not a request")
@@ -46,8 +48,9 @@ fn pence_after(speech: Str, start: Str) -> Int? {
   (try between(speech, start, "d")).trim().to_int()
 }
 
-fn words_between(speech: Str, start: Str, end: Str) -> List<Text> {
-  (between(speech, start, end) else panic("no {start}")).words().map(word => copy word)
+// The words beside a label, which are none if there's no such line.
+fn words_in(speech: Str, label: Str) -> List<Text> {
+  (model.field(speech, label) else "").words().map(word => copy word)
 }
 
 // Reads the printed telegram with the printed book.
@@ -63,7 +66,7 @@ test "what a visitor reads keeps the rules" (allowance: u8, attempts: List<Attem
   for attempt in attempts {
     meant = attempt.message.map(piece => piece.reading).join(" ")
     var lines: List<Text> = ["to May", "say {attempt.message.map(piece => piece.typed).join(" ")}"]
-    for keystroke in attempt.keystrokes { lines.push(keystroke.line) }
+    for step in attempt.steps { lines.push(step.line) }
     lines.push("send")
 
     var quoted: Int? = none, offered = List<Text>(), approved = List<Text>()
@@ -74,16 +77,17 @@ test "what a visitor reads keeps the rules" (allowance: u8, attempts: List<Attem
         if line == "yes" { approved = offered }
       } else if speech.contains("Type YES") {
         quoted = none
-        offered = words_between(speech, "Message:", "That would be")
+        offered = words_in(speech, "Message")
+        expect not offered.is_empty()
       }
 
       is_sent = speech.contains("= TELEGRAM =")
       expect is_sent == (line == "send" and quoted is some(price) and price <= purse)
       if not is_sent { continue }
 
-      telegram = words_between(speech, "Message:", "\n--")
+      telegram = words_in(speech, "Message")
       expect decode(telegram, page) == meant
-      expect words_between(speech, "Reading:", "\n--").join(" ") == meant
+      expect words_in(speech, "Reading").join(" ") == meant and not speech.contains("Left out")
       expect telegram == approved or telegram.join(" ").replace("\"", "") == meant
 
       bill = (between(speech, "-\n  Handling", "  Total") else panic("no bill")).lines()
@@ -97,15 +101,12 @@ test "what a visitor reads keeps the rules" (allowance: u8, attempts: List<Attem
   }
 }
 
-test "a word that's been cut is never read or billed" (
-  message: Pieces,
-  steps: List<(Keystroke, u8)>,
-) {
+test "a word that's been cut is never read or billed" (message: Pieces, steps: List<(Step, u8)>) {
   var visit = Visit.new(book.merchants, 1000)
   var meant = message.flat_map(piece => piece.reading.words().map(word => copy word))
   _ = type_line(edit visit, "say {message.map(piece => piece.typed).join(" ")}")
-  for (keystroke, pick) in steps {
-    if keystroke is not :send { _ = type_line(edit visit, keystroke.line) }
+  for (step, pick) in steps {
+    if step is not :send { _ = type_line(edit visit, step.line) }
     named = copy meant[Int(pick) % meant.size]
     speech = type_line(edit visit, "cut {named}")
     if speech.contains("that comes to") or speech.starts_with("Who is it for?") {
@@ -118,7 +119,7 @@ test "a word that's been cut is never read or billed" (
   billed =
     telegram.lines().filter_map(line => (try line.strip_prefix("  Message   ")).words().first())
   expect decode(billed.map(word => copy word), book_page(book.merchants, [])) == meant.join(" ")
-  expect words_between(telegram, "Reading:", "\n--") == meant
+  expect words_in(telegram, "Reading") == meant and not telegram.contains("Left out")
 }
 
 // A and I are small words when they stand alone.
@@ -152,10 +153,6 @@ test "TRIM and CUT take an abbreviation whole, or leave it whole" (
   left_out = words_in(quote, "Left out")
   expect (sent + left_out).sorted() == meant.sorted()
   expect left_out.all(word => word.size == 1)
-}
-
-fn words_in(speech: Str, label: Str) -> List<Text> {
-  (model.field(speech, label) else "").words().map(word => copy word)
 }
 
 // Does just what the clerk says, a word at a time, and returns whether a telegram was sent.
@@ -350,16 +347,14 @@ test "curly marks get the same answer as straight ones" (keys: List<Keypress>) {
 test "every letter and figure that's typed is in the printed reading" (
   message: List<(List<u8>, Piece)>,
 ) {
-  keyboard = "aZ09 ''--/&$%.,:;!?\"()"
   var typed = "x"
   for (keys, piece) in message {
-    for key in keys { typed.push(keyboard[Int(key) % keyboard.size]) }
+    typed.add(type_keys(keys, "aZ09 ''--/&$%.,:;!?\"()"))
     typed.add(piece.typed)
   }
 
   telegram = hear_bargain(typed)[4]
-  reading = between(telegram, "Reading:", "\n--") else panic("no reading in {telegram}")
-  expect without_marks(reading) == without_marks(typed.upper_ascii())
+  reading = words_in(telegram, "Reading").join(" ")
+  expect letters_and_figures(reading) == letters_and_figures(typed.upper_ascii())
+  expect not telegram.contains("Left out")
 }
-
-fn without_marks(text: Str) -> List<u8> { text.bytes.filter(byte => byte is 'A'..='Z' | '0'..='9') }

@@ -19,7 +19,7 @@ spec fn spelling(text: [u8]) -> [u8] {
   text.flat_map(byte => if byte.is_letter() or byte.is_digit() { [byte.upper_ascii()] } else { [] })
 }
 
-// Returns the words of `text` in capitals, without the punctuation between them.
+// Returns the words of `typed` in capitals, without the punctuation between them.
 pub fn parse(typed: Str) -> List<Text> fails Unsendable {
   // Whichever marks go, no letter or figure is lost, added or moved.
   claim if succeeds { result.flat_map(word => spelling(word)) == spelling(typed) }

@@ -1,3 +1,5 @@
+import ./keyboard { letters_and_figures, type_keys }
+
 test "words come back in capitals, without the punctuation between them" {
   expect parse("  Arrived\tsafely.Don't worry -- (really)! ")
     == ["ARRIVED", "SAFELY", "DON'T", "WORRY", "REALLY"]
@@ -49,18 +51,11 @@ test "a character that can't be sent is refused, and not dropped" {
 }
 
 test "no letter or figure is lost, and words read back as themselves" (keys: List<u8>) {
-  keyboard = "aZ09 '-/&$%.,:;!?\"()"
-  var typed = ""
-  for key in keys { typed.push(keyboard[Int(key) % keyboard.size]) }
-
+  typed = type_keys(keys, "aZ09 '-/&$%.,:;!?\"()")
   words = parse(typed)
   expect words.all(word => not word.is_empty() and not word.has('"') and not word.has(' '))
   expect letters_and_figures(words.join("")) == letters_and_figures(typed.upper_ascii())
   expect parse(words.join(" ")) == words
-}
-
-fn letters_and_figures(text: Str) -> List<u8> {
-  text.bytes.filter(byte => byte.is_letter() or byte.is_digit())
 }
 
 // The visitor's side: whatever words they mean, and however they punctuate them, they get those.
@@ -112,10 +107,7 @@ test "punctuation around words never makes a word of its own" (
   expect parse(typed.join(" ")).size == message.size
 }
 
-fn marks(keys: [u8]) -> Text {
-  keyboard = " '-.,:;!?\"()"
-  keys.map(key => "{Char(keyboard[Int(key) % keyboard.size])}").join("")
-}
+fn marks(keys: [u8]) -> Text { type_keys(keys, " '-.,:;!?\"()") }
 
 test "each character joins two words, separates them, or has the line refused" {
   for code in 0..=255 {
@@ -218,6 +210,5 @@ test "every short line is split as the notes say" {
 }
 
 test "longer lines are split as the notes say" (keys: List<u8>) {
-  keyboard = "aZ0959 '-/&$%...,,::;!?\"()"
-  expect_model_words(keys.map(key => "{Char(keyboard[Int(key) % keyboard.size])}").join(""))
+  expect_model_words(type_keys(keys, "aZ0959 '-/&$%...,,::;!?\"()"))
 }
