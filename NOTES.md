@@ -31,6 +31,7 @@ These are the ones that neither SPEC.md nor README.md gives.
   That's decided before the clerk reads it, so `DON'T use HTTP/1.1` is closed only if its mark is straight.
 
 ### Lines and commands
+- Each reply ends with a blank line and the prompt `> `, until the visit ends.
 - A line may have 2,000 bytes, of which a curly mark takes three.
 - A line with a character that isn't a letter, a figure, a space, one of the marks under "Words" or one
   of `‘ ’ “ ”` is refused whole, and never altered. An accented letter is one.
@@ -58,6 +59,7 @@ These are the ones that neither SPEC.md nor README.md gives.
 - TO keeps an open offer, at a new price. SAY ends it.
 
 ### Trims
+- An offer, a quote and a telegram all have a `Left out:` line while there are such words.
 - Each occurrence of a small word goes or stays separately, and a phrase may match across one that goes.
 - TRIM asks for a missing address before it counts the message's words. The limit of 100 is on words as
   they're written, however many each is charged as. It holds even if the book alone would be enough.
@@ -70,6 +72,7 @@ These are the ones that neither SPEC.md nor README.md gives.
 ### Cuts
 - If CUT has several reasons to refuse, the clerk gives the first of these: a word isn't in the message,
   no word would be left to send, an approved code word stands for a word. It refuses with no address too.
+- Of several words that aren't in the message, the clerk names the first.
 - CUT may name a word twice. A word that's both the visitor's own and an approved code word is only cut
   where it's their own.
 
